@@ -1,0 +1,191 @@
+// Reads a practice log from CSV. README.md describes the format.
+import csv
+import printf
+import time
+import unicode
+import ./practice { Amount, Credits, Measure, Number, Practice, Session, Target }
+
+// `line` is none if the mistake is that something is missing from the whole log.
+pub data Mistake { line: Size?, message: Text }
+
+// A row of the file, with its cells trimmed and made safe to print.
+type Row { line: Size, cells: List<Text> } where not cells.is_empty()
+
+// The first cell says what kind of row it is.
+fn Row.key(self) -> Text { @cells[0].lower_ascii() }
+
+// Blank cells at the end of a row may be left off.
+fn Row.cell(self, column: Size) -> Str { @cells.get(column) else "" }
+
+fn Row.mistake(self, message: Str) -> Mistake { Mistake { line: @line, message } }
+
+fn Row.check_width(self, width: Size) {
+  if @cells.size > width and @cells[width..].any(cell => not cell.is_empty()) {
+    fail @mistake("this row has too many cells. Put quotes around text that has a comma")
+  }
+}
+
+fn Row.amount(self, column: Column) -> Amount? {
+  cell = @cell(column.at)
+  if cell.is_empty() { return none }
+
+  if Number.read(cell) is some(number) and Amount.of(number) is some(amount) { return amount }
+  fail @mistake(
+    "{column.name}: \"{cell}\" isn't a number within a billion of 0, with at most 6 decimal places"
+  )
+}
+
+type Column { at: Size, name: Text, unit: Text }
+
+// Splits a heading such as "height (mm)" into its name and its unit.
+fn Column.new(at: Size, heading: Str) -> Column {
+  if heading.strip_suffix(")") is some(open) and open.cut_last('(') is (name, some(unit)) {
+    if not name.is_blank() { return Column { at, name: name.trim(), unit: unit.trim() } }
+  }
+
+  Column { at, name: heading, unit: "" }
+}
+
+type Header { width: Size, columns: List<Column>, note_at: Size? }
+
+fn read_header(row: Row) -> Header {
+  // A spreadsheet may pad the header with blank cells.
+  width = (row.cells.find_last_where(cell => not cell.is_empty()) else 0) + 1
+  var columns = List<Column>(), note_at: Size? = none, names = Set<Text>()
+  for at in 1..width {
+    if row.cells[at].is_empty() { fail row.mistake("column {at + 1} has no name") }
+
+    column = Column(at, row.cells[at])
+    name = unicode.name_key(column.name)
+    if names.has(name) { fail row.mistake("two columns are called \"{column.name}\"") }
+
+    names.add(name)
+    if name == "note" { note_at = at } else { columns.push(column) }
+  }
+
+  if columns.is_empty() { fail row.mistake("there's no measurement after \"date\"") }
+  Header { width, columns, note_at }
+}
+
+// A short row could have lost a cell from its middle, so each measurement needs at least a comma.
+fn Header.check_numbers_fit(self, row: Row) {
+  if @columns.first_where(column => column.at >= row.cells.size) is some(column) {
+    fail row.mistake("this row has too few cells: it ends before {column.name}")
+  }
+}
+
+fn read_credits(rows: [Row]) -> Credits {
+  var credits = Credits {}, keys = Set<Text>()
+  for row in rows {
+    key = row.key()
+    words = row.cell(1)
+    match key {
+      "title" => credits.title = words
+      "subtitle" => credits.subtitle = words
+      "theirs" => credits.theirs = words
+      "yours" => credits.yours = words
+      else => fail row.mistake(
+        "only title, subtitle, theirs and yours can come before the header that begins with \"date\""
+      )
+    }
+
+    row.check_width(2)
+    if words.is_empty() { fail row.mistake("\"{key}\" has nothing after it") }
+    if keys.has(key) { fail row.mistake("there's already a row for \"{key}\"") }
+    keys.add(key)
+  }
+
+  credits
+}
+
+type DatedRow { date: time.Date, row: Row }
+
+// The rows below the header.
+type Body { example: Row, margin: Row?, card: Row?, sessions: List<DatedRow> }
+
+fn read_body(take rows: List<Row>, header: Header) -> Body {
+  var named = Map<Text, Row>(), sessions = List<DatedRow>()
+  for row in take rows {
+    key = row.key()
+    row.check_width(header.width)
+    if key is "example" | "margin" | "card" {
+      if named.has(key) { fail row.mistake("there's already a row for \"{key}\"") }
+      if key != "card" { header.check_numbers_fit(row) }
+      named[key] = row
+    } else {
+      date = time.Date.parse(key) else fail row.mistake(
+        "\"{row.cells[0]}\" isn't a date such as 2026-03-08, or example, margin or card"
+      )
+      header.check_numbers_fit(row)
+      sessions.push(DatedRow { date, row })
+    }
+  }
+
+  sessions.sort_by(session => session.date)
+  example = named.get("example") else fail Mistake {
+    line: none,
+    message: "the log needs a row that begins with \"example\", with the measurements to match",
+  }
+
+  Body { example, margin: named.get("margin"), card: named.get("card"), sessions }
+}
+
+fn Body.target(self, column: Column) -> Target {
+  example =
+    @example.amount(column) else fail @example.mistake("the example has no value for {column.name}")
+
+  if @margin is some(row) and row.amount(column) is some(margin) {
+    if margin < 0 { fail row.mistake("the margin for {column.name} is below 0") }
+    return Target { example, margin }
+  }
+
+  Target { example, margin: Number.units(example.units.abs() / 20) }  // 5%
+}
+
+fn Body.measure(self, column: Column) -> Measure {
+  words = if @card is some(row) { row.cell(column.at) } else { "" }
+  Measure {
+    name: column.name,
+    unit: column.unit,
+    target: @target(column),
+    card_words: if words.is_empty() { none } else { Text(words) },
+    readings: @sessions.map(session => session.row.amount(column)),
+  }
+}
+
+// Joins a cell's lines, and keeps its control characters from reaching the terminal.
+fn clean(cell: Str) -> Text {
+  printf.replace_control_chars(unicode.trim(cell).words().list().join(" "))
+}
+
+fn read_rows(text: Str) -> List<Row> {
+  repaired = csv.repair(text, ',', csv.Leniency { quotes: :allow_bare, trim_around_quotes: true })
+  var reader = csv.reader(repaired, ','), rows = List<Row>()
+  while (reader.next() catch e { fail Mistake { line: e.line, message: "{e.kind.message()}" } }) {
+    cells = reader.row.map(cell => clean(cell))
+    if cells.any(cell => not cell.is_empty()) { rows.push(Row { line: reader.line, cells }) }
+  }
+
+  rows
+}
+
+pub fn parse(bytes: [u8]) -> Practice {
+  text = bytes.utf8() else fail Mistake { line: none, message: "the log isn't UTF-8 text" }
+  var rows = read_rows(text)
+  header_at = rows.find_where(row => row.key() == "date") else fail Mistake {
+    line: none,
+    message: "the log needs a header that begins with \"date\", as in date,height (mm),note",
+  }
+
+  credits = read_credits(rows[..header_at])
+  header = read_header(rows[header_at])
+  body = read_body(rows.split_off(header_at + 1), header)
+  Practice {
+    credits,
+    sessions: body.sessions.map(dated => Session {
+      date: dated.date,
+      note: if header.note_at is some(at) { dated.row.cell(at) } else { "" },
+    }),
+    measures: header.columns.map(column => body.measure(column)),
+  }
+}

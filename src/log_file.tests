@@ -1,0 +1,83 @@
+fn mistake_in(text: Str) -> Text {
+  _ = parse(text) catch e { return "{e.line else 0}: {e.message}" }
+  "no mistake"
+}
+
+test "reads every kind of row" {
+  practice = parse("""
+    Title, "Scales, slowly"
+    theirs, Ana's
+
+    Date, tempo (bpm), note, slips
+    example, 120, , 0
+    margin, 2.5, ,
+    card, it kept time
+    2026-01-05, 96.5, "cold hands, again", 7
+    2026-01-06, , , -1
+    """)
+
+  expect practice.credits == Credits { title: "Scales, slowly", theirs: "Ana's" }
+  expect practice.sessions.map(session => "{session.date} {session.note}")
+    == ["2026-01-05 cold hands, again", "2026-01-06 "]
+  expect practice.measures == [
+    Measure {
+      name: "tempo",
+      unit: "bpm",
+      target: Target { example: 120, margin: 2.5 },
+      card_words: "it kept time",
+      readings: [96.5, none],
+    },
+    Measure { name: "slips", target: Target { example: 0, margin: 0 }, readings: [7, -1] },
+  ]
+}
+
+test "the margin is 5% of the example unless the log gives one" {
+  expect parse("date,a,b\nexample,30,-30").measures.map(each => each.target.margin) == [1.5, 1.5]
+}
+
+test "sessions are sorted by date, and those of one day keep their order" {
+  practice = parse("date,a\n2026-02-01,1\n2026-01-01,3\n2026-01-01,2\nexample,0")
+  expect practice.measures[0].readings == [3, 2, 1]
+}
+
+test "reads what a spreadsheet saves" {
+  practice = parse("\u{feff}title,T,,\r\n,,,\r\ndate,a,,\r\nexample,1,,\r\n2026-01-01,2,,\r\n")
+  expect practice.credits.title == "T"
+  expect practice.measures.map(measure => measure.name) == ["a"]
+}
+
+test "a note can't send codes to the terminal" {
+  practice = parse("date,a,note\nexample,1\n2026-01-01,2,\"x\u{1b}[31m\n\ty\"")
+  expect practice.sessions[0].note == "x\u{fffd}[31m y"
+}
+
+test "a number that can't be held exactly is refused" {
+  cell = each("tall", "NaN", "12mm", "0.0000001", "1000000001", "-1e10", "1e999")
+  expect mistake_in("date,a\nexample,1\n2026-01-01,{cell}")
+    == "3: a: \"{cell}\" isn't a number within a billion of 0, with at most 6 decimal places"
+}
+
+test "each mistake is named, with its line" {
+  (text, expected) = each(
+    ("", "0: the log needs a header"),
+    ("date,a\n2026-01-01,1", "0: the log needs a row that begins with \"example\""),
+    ("titel,T\ndate,a", "1: only title, subtitle, theirs and yours"),
+    ("title\ndate,a", "1: \"title\" has nothing after it"),
+    ("title,A,B\ndate,a", "1: this row has too many cells"),
+    ("title,A\ntitle,B\ndate,a", "2: there's already a row for \"title\""),
+    ("date,note", "1: there's no measurement"),
+    ("date,a,,b", "1: column 3 has no name"),
+    ("date,a (mm),A (g)", "1: two columns are called \"A\""),
+    ("date,a,b\nexample,1,", "2: the example has no value for b"),
+    ("date,a\nexample,1\nexample,2", "3: there's already a row for \"example\""),
+    ("date,a\nexample,1\nmargin,-1", "3: the margin for a is below 0"),
+    ("date,a\nexample,1\n\n2026-02-30,1", "4: \"2026-02-30\" isn't a date"),
+    ("date,a\nexample,1\n2026-01-01,1,5", "3: this row has too many cells"),
+    ("date,a,b\nexample,1,1\n2026-01-01,1", "3: this row has too few cells: it ends before b"),
+    ("date,a\nexample,\"1", "2: "),
+  )
+
+  expect mistake_in(text).starts_with(expected)
+}
+
+expect parse([0xff]) fails Mistake { line: none, message: "the log isn't UTF-8 text" }

@@ -1,0 +1,34 @@
+// What a practice log holds: the sessions, and what was measured in each.
+import time
+
+pub type Number = Decimal(6)
+
+// A number from the log. The range leaves room for exact arithmetic on any two of them.
+pub type Amount = Number where -1_000_000_000 <= it <= 1_000_000_000
+
+// The remembered example's value, and how far from it a reading still counts as a match.
+pub data Target { example: Amount, margin: Amount } where margin >= 0
+
+// One column of the log, which is drawn as one pleat.
+pub data Measure {
+  name: Text,
+  unit: Text = "",
+  target: Target,
+  card_words: Text? = none,  // What a card says when this measure comes to match.
+  readings: List<Amount?>,   // One for each session. It's none if the cell was left blank.
+}
+
+pub data Session { date: time.Date, note: Text = "" }
+
+// The words that a log can choose for its reel.
+pub data Credits {
+  title: Text = "A Practice Reel",
+  subtitle: Text = "",
+  theirs: Text = "the example",  // As in "The height matched hers."
+  yours: Text = "yours",         // As in "This part was his."
+}
+
+// The sessions are in order of date.
+pub data Practice { credits: Credits, sessions: List<Session>, measures: List<Measure> }
+  where not measures.is_empty(),
+    every measure in measures { measure.readings.size == sessions.size }
