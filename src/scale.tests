@@ -1,0 +1,35 @@
+import ./practice { Target }
+
+fn scale_for(example: Amount, margin: Amount, readings: List<Amount?>) -> Scale {
+  for_measure(Measure { name: "a", target: Target { example, margin }, readings })
+}
+
+test "the widest miss sets the scale" {
+  scale = scale_for(30, 0.5, [22, none, 41, 30])
+  expect scale.per_row == 4
+  expect [scale.rise(22), scale.rise(41), scale.rise(30)] == [-8, 11, 0]
+  expect [scale.rise(30.5), scale.rise(29.5), scale.rise(30.4)] == [1, -1, 0]
+}
+
+test "misses within the margin aren't magnified" {
+  expect scale_for(30, 1, [30.1, 29.9]).rise(30.1) == 0
+}
+
+test "a log with no misses still has a scale" {
+  expect scale_for(0, 0, []).per_row == 1
+  expect scale_for(0, 0, [0, none]).per_row == 1
+}
+
+test "the largest and the smallest differences can be drawn" {
+  expect scale_for(-1_000_000_000, 0, [1_000_000_000]).rise(1_000_000_000) == 11
+  expect scale_for(0, 0, [-0.000001]).rise(-0.000001) == -4
+}
+
+test "the widest miss is at least a row high, so the pleats aren't flattened" (
+  example: Amount,
+  reading: Amount,
+) {
+  if reading != example {
+    expect scale_for(example, 0, [reading]).rise(reading).abs() >= dots_per_row
+  }
+}
