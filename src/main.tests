@@ -31,3 +31,11 @@ test "a file that can't be read" with scenarios {
       == CommandResult { exit_code: 2, stderr: "folded: \"x\": no such file or folder\n" }
   })
 }
+
+test "a pipe gets color only if it asks" with scenarios {
+  with_tool(() => {
+    expect not run_command("log.csv").stdout.has(0x1b)
+    expect run_command("log.csv --color always").stdout.has(0x1b)
+    expect run_command("log.csv --color never") == run_command("log.csv")
+  })
+}
