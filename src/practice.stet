@@ -32,3 +32,27 @@ pub data Credits {
 pub data Practice { credits: Credits, sessions: List<Session>, measures: List<Measure> }
   where not measures.is_empty(),
     every measure in measures { measure.readings.size == sessions.size }
+
+pub type Standing = matched | missed | unmeasured
+
+pub fn Target.standing(self, reading: Amount?) -> Standing {
+  claim (result == :unmeasured) == (reading is none)
+  claim if reading is some(value) {
+    (result == :matched) == (@example - @margin <= value <= @example + @margin)
+  }
+
+  value = reading else return :unmeasured
+  if (value.units - @example.units).abs() <= @margin.units { :matched } else { :missed }
+}
+
+pub fn number_text(number: Number) -> Text { number.text().without_trailing_zeros() }
+
+pub fn Measure.with_unit(self, number: Number) -> Text {
+  space = if @unit is "" | "°" | "%" { "" } else { " " }
+  "{number_text(number)}{space}{@unit}"
+}
+
+// As in "8 March 2026".
+pub fn date_text(date: time.Date) -> Text {
+  "{date.day} {time.month_names[date.month - 1]} {date.year}"
+}

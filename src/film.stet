@@ -1,0 +1,54 @@
+// The strip of film that everything is printed on: its sprocket holes, its grain and its width.
+import random
+import unicode
+import extra/ucd/breaks
+import ./ink { Ink, Line }
+
+// `columns` is the room between the sprocket holes.
+pub data Film { columns: Size }
+
+// Text keeps this far from the sprocket holes.
+const text_margin = 6
+
+// No row is wider than `columns`, even if a word has to be split.
+pub fn wrap(text: Str, columns: Int) -> List<Text> {
+  breaks
+    .wrap_with_measure(text, F64(columns), part => F64(unicode.display_width(part)))
+    .map(row => row.to_text())
+}
+
+pub fn Film.paragraph(self, ink: Ink, text: Str) -> List<Line> {
+  if text.is_empty() { return [] }
+  wrap(text, @columns - 2 * text_margin).map(row => Line.of(ink, row))
+}
+
+// Grain only falls beside a line, where it can't be taken for a pleat or a decimal point.
+fn grain(edit rng: random.Rng, columns: Int) -> Text {
+  specks = [".", "'", "`", ",", ":"]
+  var text = ""
+  for at in 0..columns {
+    has_speck = 2 <= at < columns - 2 and rng.below(45) == 0
+    text.add(if has_speck { specks[rng.below(specks.size)] } else { " " })
+  }
+
+  text
+}
+
+// Centers the lines on one frame of film. The same seed gives the same grain.
+pub fn Film.frame(self, take content: List<Line>, seed: Int) -> List<Line> {
+  // Each sprocket hole takes two lines.
+  if content.size % 2 == 0 { content.push(Line {}) }
+  content.push(Line.of(:shadow, "─".repeat(@columns)))
+
+  var rng = random.new(seed), lines = List<Line>()
+  for at, inner in content {
+    edge = if at % 2 == 0 { "█▀█" } else { "█▄█" }
+    spare = @columns - inner.width()
+    var line = Line.of(:shadow, edge + grain(edit rng, spare / 2))
+    line.append(inner)
+    line.add(:shadow, grain(edit rng, spare - spare / 2) + edge)
+    lines.push(line)
+  }
+
+  lines
+}

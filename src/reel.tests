@@ -1,0 +1,125 @@
+// These tests read the finished reel, as its user would.
+import unicode
+import ./log_file
+
+fn frames_of(log: Str) -> List<List<Line>> {
+  practice = log_file.parse(log) catch e { panic("the log has a mistake: {e.message}") }
+  var all = List<List<Line>>()
+  play(practice, frame => all.push(copy frame))
+  all
+}
+
+// The frame's text, without its sprocket holes, grain, borders and picture.
+fn words_in(frame: [Line]) -> Text {
+  var text = ""
+  for line in frame {
+    for run in line.runs {
+      if run.ink == :shadow { continue }
+      for c in run.text.chars {
+        text.push_char(if c is '\u{2500}'..='\u{259f}' | '\u{2800}'..='\u{28ff}' { ' ' } else { c })
+      }
+
+      text.push(' ')
+    }
+  }
+
+  text.words().list().join(" ")
+}
+
+fn session_frames(log: Str) -> List<List<Line>> {
+  frames_of(log).filter(frame => words_in(frame).starts_with("No. "))
+}
+
+const scales_log = """
+  date, tempo (bpm), slips, note
+  example, 120, 0
+  2026-02-01, 118, , Warmer.
+  2026-01-05, 96.5, 7
+  """
+
+test "each session gets a labeled frame, in order of date" {
+  expect session_frames(scales_log).map(frame => words_in(frame)) == [
+    "No. 1 5 January 2026 tempo slips 96.5 bpm 7 ▼ 23.5 ▲ 7",
+    "No. 2 1 February 2026 tempo slips 118 bpm not matches measured “Warmer.”",
+  ]
+}
+
+test "the example's frame gives its values, margins and scales" {
+  expect frames_of(scales_log)
+    .map(frame => words_in(frame))
+    .has(
+      "The one to match tempo slips 120 bpm 0 ± 6 ± 0 In every frame, one row of height stands for 20 bpm 3"
+    )
+}
+
+// Counts the dots from the picture's floor to its highest dot above the middle of a one-letter
+// label.
+fn height_above(frame: [Line], label: Char) -> Int {
+  rows = frame.map(line => line.plain().char_list())
+  floor = rows.find_where(row => row.has(label)) else panic("the label is missing")
+  column = (rows[floor].find(label) else panic("it was just found")) + 1
+  for at, row in rows[..floor] {
+    if row[column] is not '\u{2801}'..='\u{28ff}' { continue }
+    for down, bit in [0x01, 0x02, 0x04, 0x40] {
+      if (Int(row[column]) & bit) != 0 { return 4 * (floor - at) - down }
+    }
+  }
+
+  panic("there's no pleat above the label")
+}
+
+type Small = Int where -500 <= it <= 500
+
+test "printed heights follow the numbers, by the printed scale" (readings: [(Small, Small); 3]) {
+  var log = "date,X,Z\nexample,10,-3\nmargin,0,0\n"
+  for (x, z) in readings { log += "2026-01-01,{x},{z}\n" }
+
+  example = frames_of(log).first_where(frame => words_in(frame).starts_with("The one to match"))
+    else panic("there's no example")
+  key = words_in(example).words().list().last_items(2).map(word => word.to_float() else 0.0)
+  for at, frame in session_frames(log) {
+    (x, z) = readings[at]
+    for (label, exact) in [('X', 4.0 * F64(x - 10) / key[0]), ('Z', 4.0 * F64(z + 3) / key[1])] {
+      drawn = height_above(frame, label) - height_above(example, label)
+      expect (F64(drawn) - exact).abs() <= 0.500001
+    }
+  }
+}
+
+fn check_edges(log: Str) {
+  lines = frames_of(log).join([])
+  width = unicode.display_width(lines[0].plain())
+  expect lines.all(line => unicode.display_width(line.plain()) == width)
+}
+
+fn log_with_text(text: Str) -> Text {
+  quoted = "\"w{text.replace("\"", "\"\"")}\""
+  var log = "title,{quoted}\ntheirs,{quoted}\nyours,{quoted}\ndate,{quoted},b,note\nexample,1,2\n"
+  log += "card,{quoted},{quoted}\n2026-01-01,5,5,{quoted}\n"
+  log + "2026-01-02,9,2\n".repeat(5)
+}
+
+test "the film's edges stay straight around awkward text" {
+  check_edges(
+    log_with_text(
+      each(
+        "饺子的褶皱高度（毫米）饺子的褶皱高度",
+        "e\u{301}🥟👩\u{200d}🍳 (\u{301}x)",
+        "https://example.com/{"long".repeat(40)}",
+        "a word ".repeat(50),
+      )
+    )
+  )
+}
+
+test "the film's edges stay straight around any text" (text: Text) {
+  check_edges(log_with_text(text))
+}
+
+test "a long number is never split" {
+  log =
+    "date,a (mm),b,c,d,e\nexample,-999999999.999999,0,0,0,0\n2026-01-01,999999999.999999,0,0,0,0"
+  words = words_in(session_frames(log)[0])
+  expect words.contains(" 999999999.999999 ") and words.contains("▲ 1999999999.999998 ")
+  check_edges(log)
+}
