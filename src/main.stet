@@ -1,4 +1,4 @@
-// folded [LOG]
+// folded [LOG | --sample | --sample-log]
 //
 // Reads a practice log, and prints it as a reel of dumplings.
 import cli
@@ -13,10 +13,16 @@ import ./reel
 // match.
 data Options {
   log: cli.FileOrDash?,        // a CSV file (standard input if it's left out)
+  sample: Bool,                // play the made-up sample
+  sample_log: Bool,            // print the sample's CSV, to start your own from
   color: ColorChoice = :auto,  // when to use color
 }
+  where [log is not none, sample, sample_log].count(is_given => is_given) <= 1,
+    "give only one of LOG, --sample and --sample-log"
 
 Options is cli.Cli { log as "LOG", color as "--color" }
+
+const sample_csv: [u8] = embed "../sample/dumplings.csv"
 
 type ColorChoice = auto | always | off
 
@@ -34,11 +40,23 @@ fn report_error(exit_code: u8, message: Str) -> u8 {
   io.report(exit_code, "folded: {system.unquoted_line(message)}")
 }
 
+fn read_log(options: Options) -> List<u8> {
+  if options.sample { return copy sample_csv }
+  io.reader_or_stdin(options.log?.path()).read_all()
+}
+
 fn main() -> u8 {
   options = cli.read<Options>("folded") catch e { return cli.report(e) }
-  bytes = io.reader_or_stdin(options.log?.path()).read_all() catch e {
-    return report_error(2, "{e}")
+  if options.sample_log {
+    for line in sample_csv.utf8_lossy().lines() { Console.print(line) }
+    return 0
   }
+
+  if options.log is none and not options.sample and Terminal.is_terminal(:input) {
+    return report_error(2, "name a log, or try --sample")
+  }
+
+  bytes = read_log(options) catch e { return report_error(2, "{e}") }
 
   practice = log_file.parse(bytes) catch mistake {
     place = if mistake.line is some(line) { "line {line}: " } else { "" }

@@ -1,5 +1,5 @@
 // These tests run the real main on a simulated machine.
-import server/scenarios { CommandResult, run_command }
+import server/scenarios { CommandResult, run_command, start_command }
 
 const short_log = "date,height (mm)\nexample,30\n2026-01-05,22\n"
 
@@ -37,5 +37,23 @@ test "a pipe gets color only if it asks" with scenarios {
     expect not run_command("log.csv").stdout.has(0x1b)
     expect run_command("log.csv --color always").stdout.has(0x1b)
     expect run_command("log.csv --color never") == run_command("log.csv")
+  })
+}
+
+test "the sample is an ordinary log" with scenarios {
+  with_tool(() => {
+    sample = run_command("--sample")
+    expect sample.exit_code == 0
+    expect run_command("", input: run_command("--sample-log").stdout) == sample
+    expect sample.stdout.lines().all(line => line.char_count() <= 80)
+    expect run_command("--sample log.csv").exit_code == 2
+  })
+}
+
+test "with no log, it doesn't sit waiting at a terminal" with scenarios {
+  with_tool(() => {
+    process = start_command("", has_terminal: true)
+    expect process.wait_for_exit(1s) == 2
+    expect process.terminal_output().contains("try --sample")
   })
 }
