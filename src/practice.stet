@@ -45,6 +45,8 @@ pub fn Target.standing(self, reading: Amount?) -> Standing {
   if (value.units - @example.units).abs() <= @margin.units { :matched } else { :missed }
 }
 
+pub fn Measure.standing(self, session: Size) -> Standing { @target.standing(@readings[session]) }
+
 pub fn number_text(number: Number) -> Text { number.text().without_trailing_zeros() }
 
 pub fn Measure.with_unit(self, number: Number) -> Text {
