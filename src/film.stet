@@ -5,10 +5,11 @@ import extra/ucd/breaks
 import ./ink { Ink, Line }
 
 // `columns` is the room between the sprocket holes.
-pub data Film { columns: Size }
+pub data Film { columns: Size, frames_used: Size = 0 }
 
-// Text keeps this far from the sprocket holes.
-const text_margin = 6
+// A card's border, and any paragraph, keep this far from the sprocket holes.
+const card_margin = 2
+const text_margin = 5
 
 // No row is wider than `columns`, even if a word has to be split.
 pub fn wrap(text: Str, columns: Int) -> List<Text> {
@@ -20,6 +21,22 @@ pub fn wrap(text: Str, columns: Int) -> List<Text> {
 pub fn Film.paragraph(self, ink: Ink, text: Str) -> List<Line> {
   if text.is_empty() { return [] }
   wrap(text, @columns - 2 * text_margin).map(row => Line.of(ink, row))
+}
+
+// Centers the lines inside a title card's border.
+pub fn Film.bordered(self, content: [Line]) -> List<Line> {
+  inside = @columns - 2 * card_margin - 2
+  rule = unicode.center("╡ ◇ ╞", inside, '═')
+  var lines: List<Line> = [Line {}, Line.of(:sepia, "╔{rule}╗")]
+  for inner in [Line {}] + content + [Line {}] {
+    spare = inside - inner.width()
+    var line = Line.of(:sepia, "║" + " ".repeat(spare / 2))
+    line.append(inner)
+    line.add(:sepia, " ".repeat(spare - spare / 2) + "║")
+    lines.push(line)
+  }
+
+  lines + [Line.of(:sepia, "╚{rule}╝"), Line {}]
 }
 
 // Grain only falls beside a line, where it can't be taken for a pleat or a decimal point.
@@ -34,13 +51,14 @@ fn grain(edit rng: random.Rng, columns: Int) -> Text {
   text
 }
 
-// Centers the lines on one frame of film. The same seed gives the same grain.
-pub fn Film.frame(self, take content: List<Line>, seed: Int) -> List<Line> {
+// Centers the lines on the next frame of film. Its grain is the same in every run.
+pub fn Film.next_frame(edit self, take content: List<Line>) -> List<Line> {
   // Each sprocket hole takes two lines.
   if content.size % 2 == 0 { content.push(Line {}) }
   content.push(Line.of(:shadow, "─".repeat(@columns)))
 
-  var rng = random.new(seed), lines = List<Line>()
+  @frames_used += 1
+  var rng = random.new(@frames_used), lines = List<Line>()
   for at, inner in content {
     edge = if at % 2 == 0 { "█▀█" } else { "█▄█" }
     spare = @columns - inner.width()

@@ -1,5 +1,6 @@
 // Lays out a frame: its heading, its dumpling, and a label under each pleat.
 import unicode
+import ./cards { Statement }
 import ./dumpling { Pleat, Shape }
 import ./film { Film }
 import ./ink { Ink, Line }
@@ -109,4 +110,12 @@ pub fn Stage.example_frame(self, practice: Practice) -> List<Line> {
   lines += @labels(pleats, measures.map(measure => "± {number_text(measure.target.margin)}"))
   lines += [Line {}] + @film.paragraph(:paper, "In every frame, one row of height stands for")
   lines + @labels(pleats, per_row)
+}
+
+pub fn Stage.card(self, statements: [Statement]) -> List<Line> {
+  paragraphs = statements.map(
+    statement => @film.paragraph(:paper, statement.words)
+      + @film.paragraph(:sepia, statement.evidence)
+  )
+  @film.bordered(paragraphs.join([Line {}]))
 }

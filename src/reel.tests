@@ -16,7 +16,9 @@ fn words_in(frame: [Line]) -> Text {
     for run in line.runs {
       if run.ink == :shadow { continue }
       for c in run.text.chars {
-        text.push_char(if c is '\u{2500}'..='\u{259f}' | '\u{2800}'..='\u{28ff}' { ' ' } else { c })
+        text.push_char(
+          if c is '\u{2500}'..='\u{259f}' | '◇' | '\u{2800}'..='\u{28ff}' { ' ' } else { c }
+        )
       }
 
       text.push(' ')
@@ -122,4 +124,13 @@ test "a long number is never split" {
   words = words_in(session_frames(log)[0])
   expect words.contains(" 999999999.999999 ") and words.contains("▲ 1999999999.999998 ")
   check_edges(log)
+}
+
+test "a card has a border, and comes just before the session that it's about" {
+  log = "date,a\nexample,0\n2026-01-31,1\n2026-02-01,0\n2026-02-02,0\n2026-02-03,0"
+  frames = frames_of(log)
+  expect frames.map(frame => frame.any(line => line.plain().contains("╔")))
+    == [true, false, false, true, false, false, false, true]
+  expect words_in(frames[3]).starts_with("In February, the a matched the example.")
+  expect words_in(frames[4]).starts_with("No. 2 ")
 }

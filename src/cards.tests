@@ -1,0 +1,105 @@
+import ./log_file
+
+fn read(log: Str) -> Practice {
+  log_file.parse(log) catch e { panic("the log has a mistake: {e.message}") }
+}
+
+// Each statement, after the number of the session that it comes before.
+fn said(log: Str) -> List<Text> {
+  var all = List<Text>()
+  for at, card in at_turning_points(read(log)) {
+    for statement in card {
+      all.push("{at + 1}: {statement.words} [{statement.evidence}]")
+    }
+  }
+
+  all
+}
+
+const spills = """
+  theirs,hers
+  date,spill (g)
+  example,0
+  margin,0.5
+  card,the filling stayed in
+  2026-02-22,3
+  2026-03-01,0
+  2026-03-08,0.5
+  2026-03-15,0
+
+  """
+
+test "a month is named if all of its sessions bear the card out" {
+  expect said(spills + each("", "2026-04-01,9"))
+    == ["2: In March, the filling stayed in. [spill: within 0.5 g of hers, 3 sessions in a row]"]
+}
+
+test "one spill or one blank in the month, and the card only speaks for a day" {
+  expect said(spills + each("2026-03-22,9", "2026-03-22,"))[0]
+    .starts_with("2: On 1 March, the filling stayed in.")
+  expect said(spills.replace("02-22", "03-01"))[0].starts_with("2: On 1 March,")
+}
+
+test "a match that's lost gets a card too, and years are named if there are several" {
+  expect said(spills + "2027-03-01,2\n2027-03-02,2\n2027-03-03,2") == [
+    "2: In March 2026, the filling stayed in. [spill: within 0.5 g of hers, 3 sessions in a row]",
+    "5: The log was quiet for 351 days. []",
+    "5: In March 2027, the spill drifted from hers. [spill: more than 0.5 g from hers, 3 sessions in a row]",
+  ]
+}
+
+test "the first session in which everything matched" {
+  expect said("date,a,b\nexample,1,1\n2026-01-01,1,\n2026-01-02,1,1\n2026-01-03,1,1")
+    == ["2: On 2 January, every pleat matched the example. [for the first time in this log]"]
+}
+
+test "the opening and closing cards count what's there" {
+  practice = read("title,T\ndate,a,b,c\nexample,1,1,1\n2026-01-01,1,,2")
+  expect opening(practice).map(each => each.words) == ["T", "1 session, on 1 January 2026"]
+  expect closing(practice) == [
+    Statement {
+      words: "In the last session, 1 of 3 pleats matched the example.",
+      evidence: "1 was not measured",
+    },
+  ]
+  expect closing(read("date,a\nexample,1")) == [Statement { words: "No sessions yet." }]
+}
+
+type Gap = Int where 0 <= it <= 25
+
+// The readings come in streaks, since single ones would seldom make a turn.
+data Stretch { is_match: Bool?, gaps: [Gap; 3], is_cut_short: Bool }
+
+test "no session in the log contradicts a card" (stretches: List<Stretch>) {
+  var date = time.Date { year: 2026, month: 1, day: 1 }, log = "date,a\nexample,0\n"
+  var entries = List<(time.Date, Bool?)>()
+  for stretch in stretches.first_items(10) {
+    for gap in stretch.gaps.first_items(if stretch.is_cut_short { 1 } else { 3 }) {
+      date = date.plus_days(gap) else panic("that's a date")
+      entries.push((date, stretch.is_match))
+      log += "{date},{stretch.is_match.map(is_match => if is_match { "0" } else { "1" }) else ""}\n"
+    }
+  }
+
+  for at, card in at_turning_points(read(log)) {
+    day = entries[at].0
+    for statement in card {
+      if statement.words.starts_with("The log was quiet") {
+        expect statement.words.contains(" {time.days_between(entries[at - 1].0, day)} days")
+        continue
+      }
+
+      says_matched = statement.words.contains("matched")
+      month = time.month_names[day.month - 1]
+      if statement.words.starts_with("In {month}") {
+        same_month = entries.filter(entry => entry.0.year_month() == day.year_month())
+        expect same_month.all(entry => entry.1 == says_matched)
+      } else {
+        expect statement.words.starts_with("On {day.day} {month}")
+      }
+
+      count = statement.evidence.words().filter_map(word => word.to_int())[0]
+      expect count >= 3 and entries[at..at + count].all(entry => entry.1 == says_matched)
+    }
+  }
+}
