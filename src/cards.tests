@@ -55,7 +55,7 @@ test "the first session in which everything matched" {
 
 test "the opening and closing cards count what's there" {
   practice = read("title,T\ndate,a,b,c\nexample,1,1,1\n2026-01-01,1,,2")
-  expect opening(practice).map(each => each.words) == ["T", "1 session, on 1 January 2026"]
+  expect opening(practice).map(item => item.words) == ["T", "1 session, on 1 January 2026"]
   expect closing(practice) == [
     Statement {
       words: "In the last session, 1 of 3 pleats matched the example.",

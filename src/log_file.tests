@@ -32,7 +32,7 @@ test "reads every kind of row" {
 }
 
 test "the margin is 5% of the example unless the log gives one" {
-  expect parse("date,a,b\nexample,30,-30").measures.map(each => each.target.margin) == [1.5, 1.5]
+  expect parse("date,a,b\nexample,30,-30").measures.map(item => item.target.margin) == [1.5, 1.5]
 }
 
 test "sessions are sorted by date, and those of one day keep their order" {

@@ -1,0 +1,123 @@
+// Decides whether a pleat has settled in a place of its own, which is what earns the warm color.
+import ./practice { Amount, Measure, Target }
+
+const sessions_to_settle = 5
+
+// From the session `since` to the end of the log, each reading is there, is outside the example's
+// margin, and is within one margin of each of the others.
+spec fn stays_apart(target: Target, readings: [Amount?], since: Int) -> Bool {
+  0 <= since <= readings.size and every i in since..readings.size {
+    readings[i] is some(a)
+      and (a.units - target.example.units).abs() > target.margin.units
+      and every j in since..readings.size {
+        readings[j] is some(b) and a.units - b.units <= target.margin.units
+      }
+  }
+}
+
+// Returns the first session from which the readings stay apart.
+fn start_of_last_plateau(target: Target, readings: [Amount?]) -> Size {
+  claim stays_apart(target, readings, result)
+  claim result == 0 or not stays_apart(target, readings, result - 1)
+
+  some(some(last)) = readings.last() else return readings.size
+  var low = last, high = last
+  for at in reverse 0..readings.size {
+    invariant every i in at..readings.size {
+      readings[i] is some(value) and low <= value <= high and target.standing(value) == :missed
+    }
+
+    invariant high.units - low.units <= target.margin.units
+    invariant low == last or any i in at..readings.size { readings[i] == low }
+    invariant high == last or any i in at..readings.size { readings[i] == high }
+
+    value = readings[at] else return at + 1
+    low = min(low, value)
+    high = max(high, value)
+    if target.standing(value) == :matched or high.units - low.units > target.margin.units {
+      return at + 1
+    }
+  }
+
+  0
+}
+
+// Returns 1 if the reading after `at` is higher, -1 if it's lower, and otherwise 0.
+fn step(readings: [Amount?], at: Size) -> Int {
+  (some(before), some(after)) = (readings[at], readings[at + 1]) else return 0
+  (after.units - before.units).sign()
+}
+
+// Five readings that move more than once, and always the same way, are still going somewhere,
+// however slowly.
+fn is_creeping(readings: [Amount?], since: Size) -> Bool {
+  var ups = 0, downs = 0
+  for at in since..since + sessions_to_settle - 1 {
+    direction = step(readings, at)
+    if direction > 0 { ups += 1 }
+    if direction < 0 { downs += 1 }
+  }
+
+  (ups >= 2 and downs == 0) or (downs >= 2 and ups == 0)
+}
+
+// Returns the first of five sessions in which a measure came to rest away from the example, if it
+// has stayed there ever since.
+fn settled_since(measure: Measure) -> Size? {
+  claim if result is some(since) {
+    since + 5 <= measure.readings.size
+      and stays_apart(measure.target, measure.readings, since)
+      and not is_creeping(measure.readings, since)
+  }
+
+  // A steady difference isn't overlooked.
+  spec last_five = measure.readings.size - 5
+  claim if stays_apart(measure.target, measure.readings, last_five)
+      and not is_creeping(measure.readings, last_five) {
+    result is not none
+  }
+
+  readings = measure.readings
+  for since in start_of_last_plateau(measure.target, readings)
+      ..readings.size - sessions_to_settle + 1 {
+    if not is_creeping(readings, since) { return since }
+  }
+
+  none
+}
+
+// `measure` is a position in the log's measures.
+pub data Settled { measure: Size, since: Size }
+
+// The difference has only become steady in the last of the five sessions.
+pub fn Settled.steady_at(self) -> Size { @since + sessions_to_settle - 1 }
+
+// Returns the measures that have settled, with the one that did so first at the front.
+pub fn find(measures: [Measure]) -> List<Settled> {
+  claim every settled in result {
+    settled.measure < measures.size and settled_since(measures[settled.measure]) == settled.since
+  }
+
+  var found = List<Settled>()
+  for at, measure in measures {
+    if settled_since(measure) is some(since) { found.push(Settled { measure: at, since }) }
+  }
+
+  found.sorted_by(settled => settled.since)
+}
+
+// Nobody is told that a part is their own when it ended up matching the example, wasn't measured at
+// the end, or was swinging from too tall to too low.
+pub proof fn is_really_different(measure: Measure) {
+  require settled_since(measure) is not none
+
+  spec size = measure.readings.size
+  spec (example, margin) = (measure.target.example.units, measure.target.margin.units)
+  claim size >= 5
+  claim (every at in size - 5..size {
+    measure.readings[at] is some(a) and a.units > example + margin
+  })
+    or every at in size - 5..size {
+      measure.readings[at] is some(a) and a.units < example - margin
+    }
+}

@@ -1,0 +1,37 @@
+// The example is 14, give or take 1.
+fn thumb(readings: List<Amount?>) -> Measure {
+  Measure { name: "thumb", target: Target { example: 14, margin: 1 }, readings }
+}
+
+test "five close readings away from the example have settled" {
+  expect settled_since(thumb([9, 21, 19, 19.5, 19, 18.5, 19])) == 2
+  expect settled_since(thumb([10, 10, 10, 10, 10, 10])) == 0
+  expect settled_since(thumb([19, 19, 19, 19, 19.5])) == 0
+}
+
+test "a difference that isn't steady hasn't settled" {
+  readings: List<Amount?> = each(
+    [],
+    [19, 19, 19, 19],              // too few
+    [15, 15, 15, 15, 15],          // a match
+    [19, 9, 19, 9, 19],            // the same distance, on both sides
+    [19, 20.1, 19, 19, 19],        // too scattered
+    [19, 18.9, 18.8, 18.8, 18.7],  // still on its way
+    [19, 19, 19, none, 19, 19],    // a blank says nothing
+    [19, 19, 19, 19, 19, 19, 14],  // it didn't last
+    [15.2, 15.1, 15.2, 15.1, 15],  // it came within the margin
+  )
+
+  expect settled_since(thumb(readings)) is none
+}
+
+test "a creep settles once it stops" {
+  expect settled_since(thumb([19.3, 19.2, 19.1, 19, 19, 19, 19])) == 2
+}
+
+test "the measure that settled first comes first, and ties keep their order" {
+  late = thumb([0, 19, 19, 19, 19, 19])
+  early = thumb([9, 9, 9, 9, 9, 9])
+  expect find([late, early, thumb([14, 14, 14, 14, 14, 14]), early]).map(settled => settled.measure)
+    == [1, 3, 0]
+}
