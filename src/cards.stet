@@ -1,6 +1,7 @@
 // Words the title cards. Each statement comes with the numbers that it rests on.
 import time
-import ./practice { Measure, Practice, Session, date_text }
+import ./practice { Measure, Practice, Session, date_text, number_text }
+import ./settling { Settled }
 import ./turning_points { Streak }
 
 pub data Statement { words: Text, evidence: Text = "" }
@@ -66,7 +67,7 @@ fn turn_statement(practice: Practice, measure: Measure, turn: Streak) -> Stateme
 }
 
 // Returns, for each session, what the card before its frame says. Most have no card.
-pub fn at_turning_points(practice: Practice) -> List<List<Statement>> {
+pub fn at_turning_points(practice: Practice, settled: [Settled]) -> List<List<Statement>> {
   sessions = practice.sessions
   var cards = List.filled(sessions.size, List<Statement>())
   for pause in turning_points.pauses(sessions) {
@@ -88,20 +89,60 @@ pub fn at_turning_points(practice: Practice) -> List<List<Statement>> {
     })
   }
 
+  if settled.first() is some(first) {
+    at = first.steady_at()
+    measure = practice.measures[first.measure]
+    cards[at].push(Statement {
+      words: "By {day_text(sessions, at)}, the {measure.name} had found a place of its own.",
+      evidence: "{range_text(measure, first.since, at + 1)}, {at + 1 - first.since} sessions in a row",
+    })
+  }
+
   cards
 }
 
-pub fn closing(practice: Practice) -> List<Statement> {
-  if practice.sessions.is_empty() { return [Statement { words: "No sessions yet." }] }
+// Gives the lowest and the highest reading of a stretch in which a measure was settled.
+fn range_text(measure: Measure, start: Size, end: Size) -> Text {
+  values = measure.readings[start..end].filter_map(reading => reading)
+  (some(low), some(high)) =
+    (values.min(), values.max()) else panic("a settled measure has readings")
+  if low == high {
+    measure.with_unit(low)
+  } else {
+    "{number_text(low)} to {measure.with_unit(high)}"
+  }
+}
+
+fn settled_evidence(practice: Practice, settled: Settled) -> Text {
+  measure = practice.measures[settled.measure]
+  range = range_text(measure, settled.since, practice.sessions.size)
+  count = practice.sessions.size - settled.since
+  example = measure.with_unit(measure.target.example)
+  "{measure.name}: {range} for the last {count} sessions, where {practice.credits.theirs} was {example}"
+}
+
+pub fn closing(practice: Practice, settled: [Settled]) -> List<Statement> {
+  first = settled.first() else return [last_session_statement(practice)]
+  own = Statement {
+    words: "This part was {practice.credits.yours}.",
+    evidence: settled_evidence(practice, first),
+  }
+
+  [own] + settled[1..].map(other => Statement {
+    words: "The {practice.measures[other.measure].name} held steady too.",
+    evidence: settled_evidence(practice, other),
+  })
+}
+
+fn last_session_statement(practice: Practice) -> Statement {
+  if practice.sessions.is_empty() { return Statement { words: "No sessions yet." } }
 
   last = practice.sessions.size - 1
   matched = practice.measures.count(measure => measure.standing(last) == :matched)
   blank = practice.measures.count(measure => measure.standing(last) == :unmeasured)
   pleats = practice.measures.size.with_noun("pleat", "pleats")
-  [
-    Statement {
-      words: "In the last session, {matched} of {pleats} matched {practice.credits.theirs}.",
-      evidence: if blank == 0 { "" } else { "{blank.with_noun("was", "were")} not measured" },
-    },
-  ]
+  Statement {
+    words: "In the last session, {matched} of {pleats} matched {practice.credits.theirs}.",
+    evidence: if blank == 0 { "" } else { "{blank.with_noun("was", "were")} not measured" },
+  }
 }

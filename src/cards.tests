@@ -7,7 +7,7 @@ fn read(log: Str) -> Practice {
 // Each statement, after the number of the session that it comes before.
 fn said(log: Str) -> List<Text> {
   var all = List<Text>()
-  for at, card in at_turning_points(read(log)) {
+  for at, card in at_turning_points(read(log), []) {
     for statement in card {
       all.push("{at + 1}: {statement.words} [{statement.evidence}]")
     }
@@ -56,13 +56,13 @@ test "the first session in which everything matched" {
 test "the opening and closing cards count what's there" {
   practice = read("title,T\ndate,a,b,c\nexample,1,1,1\n2026-01-01,1,,2")
   expect opening(practice).map(item => item.words) == ["T", "1 session, on 1 January 2026"]
-  expect closing(practice) == [
+  expect closing(practice, []) == [
     Statement {
       words: "In the last session, 1 of 3 pleats matched the example.",
       evidence: "1 was not measured",
     },
   ]
-  expect closing(read("date,a\nexample,1")) == [Statement { words: "No sessions yet." }]
+  expect closing(read("date,a\nexample,1"), []) == [Statement { words: "No sessions yet." }]
 }
 
 type Gap = Int where 0 <= it <= 25
@@ -81,7 +81,7 @@ test "no session in the log contradicts a card" (stretches: List<Stretch>) {
     }
   }
 
-  for at, card in at_turning_points(read(log)) {
+  for at, card in at_turning_points(read(log), []) {
     day = entries[at].0
     for statement in card {
       if statement.words.starts_with("The log was quiet") {

@@ -73,12 +73,13 @@ fn comparison(measure: Measure, reading: Amount?) -> Text {
   "{arrow} {number_text(miss(measure, value))}"
 }
 
-pub fn Stage.session_frame(self, practice: Practice, at: Size) -> List<Line> {
+// `warm` is the position of the pleat that has the warm color in this frame.
+pub fn Stage.session_frame(self, practice: Practice, at: Size, warm: Size?) -> List<Line> {
   session = practice.sessions[at]
   measures = practice.measures
   pleats = List.filled_by(measures.size, column => Pleat {
     rise: measures[column].readings[at].map(reading => @scales[column].rise(reading)),
-    ink: :sepia,
+    ink: if warm == column { :warm } else { :sepia },
   })
 
   values = measures.map(measure => {
@@ -90,6 +91,10 @@ pub fn Stage.session_frame(self, practice: Practice, at: Size) -> List<Line> {
   lines += @labels(pleats, measures.map(measure => measure.name))
   lines += @labels(pleats, values)
   lines += @labels(pleats, measures.map(measure => comparison(measure, measure.readings[at])))
+
+  // This picks the warm pleat out where there's no color.
+  marks: List<Text> = pleats.map(pleat => if pleat.ink == :warm { "◆ steady" } else { "" })
+  if warm is not none { lines += @labels(pleats, marks) }
   if not session.note.is_empty() {
     lines += [Line {}] + @film.paragraph(:paper, "“{session.note}”")
   }

@@ -3,17 +3,29 @@ import ./cards
 import ./frames { Stage }
 import ./ink { Line }
 import ./practice { Practice }
+import ./settling { Settled }
+
+// Only the pleat that settled first is warm, and only once it has shown itself to be steady.
+fn warm_pleat(settled: [Settled], session: Size) -> Size? {
+  claim if result is some(pleat) {
+    settled.size > 0 and pleat == settled[0].measure and session >= settled[0].since + 4
+  }
+
+  first = try settled.first()
+  if session >= first.steady_at() { first.measure } else { none }
+}
 
 // Passes each frame and each card to `show` as it's made.
 pub fn play(practice: Practice, show: fn([Line])) {
   stage = Stage(practice)
+  settled = settling.find(practice.measures)
   var film = copy stage.film
   show(film.next_frame(stage.card(cards.opening(practice))))
   show(film.next_frame(stage.example_frame(practice)))
-  for at, statements in cards.at_turning_points(practice) {
+  for at, statements in cards.at_turning_points(practice, settled) {
     if not statements.is_empty() { show(film.next_frame(stage.card(statements))) }
-    show(film.next_frame(stage.session_frame(practice, at)))
+    show(film.next_frame(stage.session_frame(practice, at, warm_pleat(settled, at))))
   }
 
-  show(film.next_frame(stage.card(cards.closing(practice))))
+  show(film.next_frame(stage.card(cards.closing(practice, settled))))
 }

@@ -134,3 +134,78 @@ test "a card has a border, and comes just before the session that it's about" {
   expect words_in(frames[3]).starts_with("In February, the a matched the example.")
   expect words_in(frames[4]).starts_with("No. 2 ")
 }
+
+// The words that are printed in the warm color.
+fn warm_words(frame: [Line]) -> Text {
+  words_in(frame.map(line => Line { runs: line.runs.filter(run => run.ink == :warm) }))
+}
+
+fn has_warm_dough(frame: [Line]) -> Bool {
+  frame.any(line => line.runs.any(run => run.ink == :warm and run.text.contains("⣿")))
+}
+
+fn is_warm(frame: [Line]) -> Bool { frame.any(line => line.runs.any(run => run.ink == :warm)) }
+
+const sample: [u8] = embed "../sample/dumplings.csv"
+
+test "the sample tells the spec's story" {
+  frames = frames_of(sample.utf8_lossy())
+  cards_said = frames.map(frame => words_in(frame))
+  expect cards_said[0].starts_with("How She Folded Them A made-up log.")
+  expect cards_said.any(words => words.starts_with("In March, the filling stayed in."))
+  expect cards_said.has(
+    "By 13 September, the thumbprint had found a place of its own. 18.5 to 19.5 mm, 5 sessions in a row"
+  )
+  expect cards_said.last()
+    == "This part was his. thumbprint: 18.5 to 19.5 mm for the last 6 sessions, where hers was 14 mm"
+
+  warm = frames.filter(frame => is_warm(frame))
+  expect warm.map(frame => warm_words(frame)) == List.filled(2, "thumbprint 19 mm ▲ 5 ◆ steady")
+  expect warm.all(frame => has_warm_dough(frame))
+}
+
+test "when two pleats settle, one is warm and the closing card names both" {
+  frames = frames_of("date,a,b\nexample,0,0\n2026-01-01,1,-2\n" + "2026-01-02,3,-2\n".repeat(5))
+  expect frames.filter(frame => is_warm(frame)).map(frame => warm_words(frame))
+    == List.filled(2, "b -2 ▼ 2 ◆ steady")
+  expect words_in(frames[frames.size - 1])
+    == [
+      "This part was yours. b: -2 for the last 6 sessions, where the example was 0",
+      "The a held steady too. a: 3 for the last 5 sessions, where the example was 0",
+    ].join(" ")
+}
+
+// README.md's rule, for an example of 0 with a margin of 2, worked out the slow way.
+fn model_warm_from(readings: [Int]) -> Int? {
+  for since in 0..readings.size - 4 {
+    rest = readings[since..]
+    five = copy rest[..5]
+    is_one_way = five.is_sorted() or five.reversed().is_sorted()
+    if is_one_way and Set.of(five).size > 2 { continue }
+    if rest.all(a => a.abs() > 2 and rest.all(b => a - b <= 2)) { return since + 4 }
+  }
+
+  none
+}
+
+type Level = Int where -5 <= it <= 3
+type Wobble = Int where 0 <= it <= 2
+
+test "the warm frames and the closing card follow a plain model" (
+  levels: [Level; 2],
+  wobbles: [Wobble; 8],
+  change_at: u8,
+) {
+  readings = List.filled_by(8, at => levels[if at < change_at % 8 { 0 } else { 1 }] + wobbles[at])
+  log = "date,a,b\nexample,0,0\nmargin,2,0\n" + readings.map(n => "2026-01-01,{n},0\n").join("")
+  frames = frames_of(log)
+  warm_from = model_warm_from(readings)
+  for frame in frames {
+    words = words_in(frame).words().map(word => Text(word))
+    number = if words[0] == "No." { words[1].to_int() } else { none }
+    should_be_warm = number is some(n) and warm_from is some(first) and n - 1 >= first
+    expect is_warm(frame) == should_be_warm and has_warm_dough(frame) == should_be_warm
+  }
+
+  expect words_in(frames[frames.size - 1]).starts_with("This part was") == (warm_from is not none)
+}
