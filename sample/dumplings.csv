@@ -14,7 +14,7 @@ card,       ,            it stood up the way hers did, , the seam closed, the fi
 2026-03-08, 27,          12,       12,              2,        0,         Salt it and squeeze it first.
 2026-03-22, 29,          9,        17,              1.5,      0,
 2026-04-05, 28,          10,       21,              1,        0,         Made too many. Took some next door.
-2026-06-07, 29,          7,        17,              0.5,      0,         Her birthday.
+2026-06-07, 29,          7,        19,              0.5,      0,         Her birthday.
 2026-06-21, 30,          6,        19,              0,        0,
 2026-07-12, 31,          4,        19.5,            0,        0,         Folded them with the radio on.
 2026-08-02, 33,          4,        19,              0,        0,         Tried pressing more lightly.

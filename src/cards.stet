@@ -93,7 +93,7 @@ pub fn at_turning_points(practice: Practice, settled: [Settled]) -> List<List<St
     at = first.steady_at()
     measure = practice.measures[first.measure]
     cards[at].push(Statement {
-      words: "By {day_text(sessions, at)}, the {measure.name} had found a place of its own.",
+      words: "By {day_text(sessions, at)}, the {measure.name} had found its own place.",
       evidence: "{range_text(measure, first.since, at + 1)}, {at + 1 - first.since} sessions in a row",
     })
   }

@@ -66,6 +66,12 @@ fn Shape.top(self, pleat: Int, rise: Rise, x: Int) -> Int {
   @outline(x) + rise - nearest(shoulder * (1.0 - (1.0 - to_seam.powi(2)).sqrt()))
 }
 
+// Returns the height at which a pleat's color gives way to the belly's. It's rounded like a petal.
+fn Shape.root(self, pleat: Int, x: Int) -> Int {
+  to_seam = min(1.0, F64((x - @tip(pleat)).abs()) / F64(@pleat_columns))
+  @outline(x) / 2 - 8 + nearest(9.0 * to_seam.powi(2))
+}
+
 // The fold between two pleats. It's open at its mouth, and curves down into the dough.
 type Crease { x: F64, mouth: F64, depth: F64, curve: F64, lean: F64, gape: F64, max_drift: F64 }
 
@@ -144,8 +150,7 @@ fn Canvas.paint_dough(edit self, shape: Shape, pleats: [Pleat], belly_ink: Ink) 
         underside = shape.underside(x)
         top = if pleat.rise is some(rise) { shape.top(at, rise, x) } else { underside }
         if underside <= y <= max(top, underside) {
-          is_belly = y < min(top - 4, (shape.outline(x) + waist) / 2 - 8)
-          @paint(x, y, if is_belly { belly_ink } else { pleat.ink })
+          @paint(x, y, if y < min(top - 4, shape.root(at, x)) { belly_ink } else { pleat.ink })
         }
       }
     }

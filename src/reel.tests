@@ -154,13 +154,17 @@ test "the sample tells the spec's story" {
   expect cards_said[0].starts_with("How She Folded Them A made-up log.")
   expect cards_said.any(words => words.starts_with("In March, the filling stayed in."))
   expect cards_said.has(
-    "By 13 September, the thumbprint had found a place of its own. 18.5 to 19.5 mm, 5 sessions in a row"
+    "By 23 August, the thumbprint had found its own place. 18.5 to 19.5 mm, 5 sessions in a row"
   )
   expect cards_said.last()
-    == "This part was his. thumbprint: 18.5 to 19.5 mm for the last 6 sessions, where hers was 14 mm"
+    == "This part was his. thumbprint: 18.5 to 19.5 mm for the last 7 sessions, where hers was 14 mm"
 
   warm = frames.filter(frame => is_warm(frame))
-  expect warm.map(frame => warm_words(frame)) == List.filled(2, "thumbprint 19 mm ▲ 5 ◆ steady")
+  expect warm.map(frame => warm_words(frame)) == [
+    "thumbprint 18.5 mm ▲ 4.5 ◆ steady",
+    "thumbprint 19 mm ▲ 5 ◆ steady",
+    "thumbprint 19 mm ▲ 5 ◆ steady",
+  ]
   expect warm.all(frame => has_warm_dough(frame))
 }
 
