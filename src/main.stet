@@ -5,6 +5,7 @@ import cli
 import colors { ColorSupport }
 import io
 import system
+import tasks
 import terminal
 import ./log_file
 import ./reel
@@ -16,6 +17,7 @@ data Options {
   sample: Bool,                // play the made-up sample
   sample_log: Bool,            // print the sample's CSV, to start your own from
   color: ColorChoice = :auto,  // when to use color
+  pause: Duration?,            // wait this long after each frame, as in 1.5s
 }
   where [log is not none, sample, sample_log].count(is_given => is_given) <= 1,
     "give only one of LOG, --sample and --sample-log"
@@ -66,6 +68,7 @@ fn main() -> u8 {
   palette = options.color.palette()
   reel.play(practice, lines => {
     for line in lines { Console.print(line.render(palette)) }
+    if options.pause is some(pause) { _ = tasks.sleep(pause) }
   })
 
   0

@@ -57,3 +57,14 @@ test "with no log, it doesn't sit waiting at a terminal" with scenarios {
     expect process.terminal_output().contains("try --sample")
   })
 }
+
+test "--pause plays the frames one at a time" with scenarios {
+  with_tool(() => {
+    process = start_command("log.csv --pause 10s", has_terminal: true)
+    _ = tasks.sleep(15s)
+    expect process.terminal_output().contains("The one to match")
+    expect not process.terminal_output().contains("No. 1")
+    expect process.wait_for_exit(1m) == 0
+    expect process.terminal_output().contains("In the last session")
+  })
+}
