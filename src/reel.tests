@@ -213,3 +213,17 @@ test "the warm frames and the closing card follow a plain model" (
 
   expect words_in(frames[frames.size - 1]).starts_with("This part was") == (warm_from is not none)
 }
+
+test "a damaged log is refused or drawn, and never crashes" (position: u16, new_byte: u8?) {
+  var log = copy sample
+  at = Int(position) % log.size
+  if new_byte is some(byte) { log[at] = byte } else { log.truncate(at) }
+
+  practice = log_file.parse(log) catch _ { return }
+  var sessions_shown = 0
+  play(practice, frame => {
+    if frame[0].plain().contains("No. ") { sessions_shown += 1 }
+  })
+
+  expect sessions_shown == practice.sessions.size
+}

@@ -1,0 +1,21 @@
+#!/bin/sh
+# Plays a very long log and a very wide one through the built program, $PROGRAM.
+set -eu
+
+# Twenty years of practice, in which only the last pleat holds still.
+awk 'BEGIN {
+  print "date,a,b,c,d,e"; print "example,0,0,0,0,0"
+  for (y = 2000; y < 2020; y++) for (m = 1; m <= 12; m++) for (d = 1; d <= 28; d++)
+    printf "%d-%02d-%02d,%d,%d,%d,%d,7\n", y, m, d, d % 8 < 4, y - 2019, m - 12, d - 14
+}' > long.csv
+"$PROGRAM" long.csv > out
+test "$(grep -c 'No\. ' out)" = 6720
+grep -q 'e: 7 for the last 6720 sessions' out
+
+awk 'BEGIN {
+  printf "date"; for (i = 0; i < 500; i++) printf ",m%d", i
+  printf "\nexample"; for (i = 0; i < 500; i++) printf ",0"
+  printf "\n2026-01-01"; for (i = 0; i < 500; i++) printf ",%d", i % 3 - 1
+}' > wide.csv
+"$PROGRAM" wide.csv > out
+grep -q '167 of 500 pleats matched' out
