@@ -19,3 +19,22 @@
 4. Every session that I logged gets one frame, in order of date, with a labeled pleat for each
    measurement.
 5. If my log has a mistake, I'm told where, and I never get a reel that was drawn from a guess.
+
+## Other rules that a user would notice
+- Sessions are sorted by date. Those of one day keep the log's order, and each counts as a session.
+- A blank reading leaves its slice of the dumpling empty, and ends any streak.
+- A row with too few or too many cells is refused, but it may leave off a note at its end.
+- A pleat's scale fits its widest miss into three rows, is at least two margins to a row, and is
+  rounded up to one significant digit. So one wild reading flattens that pleat in the other frames.
+- A dumpling gapes and leans more the further its pleats are from the outline. That never moves a
+  pleat's tip.
+- A gap in the log gets a card if it's at least 21 days, and three times the median gap between days
+  of practice.
+- A measurement that matches from the start gets no card, and a log with one measurement has no card
+  for "every pleat matched".
+- Cards give the year only if the log covers more than one.
+- If no pleat has settled, the closing card says how many matched in the last session.
+- A log with no sessions yet shows just its cards and the example.
+- The same log always gives the same reel, grain included.
+- Color follows the terminal and NO_COLOR. `--color always` gives 24-bit color.
+- With no log named and a terminal for input, the tool suggests `--sample` and exits with 2.
