@@ -1,7 +1,7 @@
 // The strip of film that everything is printed on: its sprocket holes, its grain and its width.
 import random
 import unicode
-import extra/ucd/breaks
+import unicode/wrapping
 import ./ink { Ink, Line }
 
 // `columns` is the room between the sprocket holes.
@@ -11,12 +11,26 @@ pub data Film { columns: Size, frames_used: Size = 0 }
 const card_margin = 2
 const text_margin = 5
 
-// No row is wider than `columns`, even if a word has to be split.
+// Breaks at spaces, and splits any word that is wider than `columns`.
 pub fn wrap(text: Str, columns: Int) -> List<Text> {
-  breaks
-    .wrap_with_measure(text, F64(columns), part => F64(unicode.display_width(part)))
-    .map(row => row.to_text())
+  wrapping
+    .at_spaces(text, F64(columns), word => F64(unicode.display_width(word)))
+    .flat_map(row => split_to_fit(row, columns))
 }
+
+fn split_to_fit(text: Str, columns: Int) -> List<Text> {
+  var rows = List<Text>(), row = ""
+  for character in unicode.graphemes(text) {
+    if unicode.display_width(row + character) > columns { rows.push(replace(edit row, "")) }
+    row.add(character)
+  }
+
+  rows + [row]
+}
+
+expect wrap("resting heart rate", 13) == ["resting heart", "rate"]
+expect wrap("a thumbprint", 6) == ["a", "thumbp", "rint"]
+expect wrap("饺子的褶皱", 5) == ["饺子", "的褶", "皱"]
 
 pub fn Film.paragraph(self, ink: Ink, text: Str) -> List<Line> {
   if text.is_empty() { return [] }
