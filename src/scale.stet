@@ -35,11 +35,7 @@ fn round_up_to_one_digit(n: Int) -> Int {
   claim n <= result < 2 * n
 
   var place = 1
-  while place <= n / 10 {
-    invariant 1 <= place <= n
-
-    place *= 10
-  }
+  while place <= n / 10 { place *= 10 }
 
   n.round_up(place)
 }

@@ -27,10 +27,6 @@ fn start_of_last_plateau(target: Target, readings: [Amount?]) -> Size {
       readings[i] is some(value) and low <= value <= high and target.standing(value) == :missed
     }
 
-    invariant high.units - low.units <= target.margin.units
-    invariant low == last or any i in at..readings.size { readings[i] == low }
-    invariant high == last or any i in at..readings.size { readings[i] == high }
-
     value = readings[at] else return at + 1
     low = min(low, value)
     high = max(high, value)

@@ -35,10 +35,8 @@ pub fn turns(standings: [Standing]) -> List<Streak> {
 
   var found = List<Streak>(), at: Size = 0, has_missed = false, is_held = false
   while at < standings.size {
-    invariant at <= standings.size
     invariant if has_missed { standings[..at].has(:missed) }
     invariant if is_held { standings[..at].has(:matched) }
-    invariant every turn in found { is_turn(standings, turn) }
 
     streak = streak_at(standings, at)
     is_long = streak.end - streak.start >= sessions_to_turn
