@@ -179,6 +179,74 @@ test "when two pleats settle, one is warm and the closing card names both" {
     ].join(" ")
 }
 
+// Daily sessions from 1 March 2026, toward 120 bpm with the default margin of 6.
+fn tempo_log(tempos: [Int]) -> Text {
+  var log = "date,tempo (bpm)\nexample,120\n"
+  for at, tempo in tempos { log += "2026-03-{(at + 1).zero_pad(2)},{tempo}\n" }
+  log
+}
+
+// In order, every card after the opening one, and each frame that's warm or marked steady.
+fn cards_and_warmth(log: Str) -> List<Text> {
+  var said = List<Text>()
+  for frame in frames_of(log)[1..] {
+    words = words_in(frame)
+    if frame.any(line => line.plain().contains("╔")) {
+      said.push(words)
+    } else if is_warm(frame) or words.contains("steady") {
+      said.push("{words.words().list().first_items(2).join(" ")}: {warm_words(frame)}")
+    }
+  }
+
+  said
+}
+
+test "a pleat that's still climbing or falling isn't called steady" {
+  tempos: List<Int> = each(
+    [100, 100, 100, 100, 101, 102, 103, 104, 105, 106],  // 39 of 45 pairs rise
+    [100, 102, 101, 103, 102, 105, 104],                 // 17 of 21 rise, and 3 fall
+    [100, 100, 100, 100, 99, 98, 97],                    // 15 of 21 fall
+  )
+
+  expect cards_and_warmth(tempo_log(tempos))
+    == ["In the last session, 0 of 1 pleat matched the example."]
+}
+
+test "a difference of exactly half the pairs is still moving, and one less is at rest" {
+  log = """
+    date, left (bpm), right (bpm)
+    example, 120, 120
+    2026-03-01, 100, 100
+    2026-03-02, 100, 100
+    2026-03-03, 101, 100
+    2026-03-04, 100, 100
+    2026-03-05, 102, 101
+    """
+
+  expect cards_and_warmth(log) == [
+    "By 5 March, the right had found its own place. 100 to 101 bpm, 5 sessions in a row",
+    "No. 5: right 101 bpm ▼ 19 ◆ steady",
+    "This part was yours. right: 100 to 101 bpm for the last 5 sessions, where the example was 120 bpm",
+  ]
+}
+
+test "a climb that levels off is steady once its last ten readings are at rest" {
+  expect cards_and_warmth(tempo_log([100, 101, 102, 103, 103, 103, 103, 103, 103, 103, 103])) == [
+    "By 11 March, the tempo had found its own place. 103 bpm, 5 sessions in a row",
+    "No. 11: tempo 103 bpm ▼ 17 ◆ steady",
+    "This part was yours. tempo: 103 bpm for the last 5 sessions, where the example was 120 bpm",
+  ]
+}
+
+test "a pleat that rests, moves and rests again is only steady in its final rest" {
+  expect cards_and_warmth(tempo_log(List.filled(5, 100) + List.filled(8, 101))) == [
+    "By 12 March, the tempo had found its own place. 101 bpm, 5 sessions in a row",
+    "No. 12: tempo 101 bpm ▼ 19 ◆ steady",
+    "No. 13: tempo 101 bpm ▼ 19 ◆ steady",
+    "This part was yours. tempo: 101 bpm for the last 6 sessions, where the example was 120 bpm",
+  ]
+}
+
 // README.md's rule, for an example of 0 with a margin of 2, worked out the slow way.
 fn model_warm_from(readings: [Int]) -> Int? {
   for since in 0..readings.size - 4 {
