@@ -68,6 +68,8 @@ fn turn_statement(practice: Practice, measure: Measure, turn: Streak) -> Stateme
 
 // Returns, for each session, what the card before its frame says. Most have no card.
 pub fn at_turning_points(practice: Practice, settled: [Settled]) -> List<List<Statement>> {
+  proved require settling.have_settled(practice.measures, settled)
+
   sessions = practice.sessions
   var cards = List.filled(sessions.size, List<Statement>())
   for pause in turning_points.pauses(sessions) {
@@ -122,6 +124,8 @@ fn settled_evidence(practice: Practice, settled: Settled) -> Text {
 }
 
 pub fn closing(practice: Practice, settled: [Settled]) -> List<Statement> {
+  proved require settling.have_settled(practice.measures, settled)
+
   first = settled.first() else return [last_session_statement(practice)]
   own = Statement {
     words: "This part was {practice.credits.yours}.",

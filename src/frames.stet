@@ -6,6 +6,7 @@ import ./film { Film }
 import ./ink { Ink, Line }
 import ./practice { Amount, Measure, Number, Practice, date_text, number_text }
 import ./scale { Scale }
+import ./settling
 
 // What stays the same through a reel. It's worked out once, from the whole log.
 pub type Stage { pub readonly film: Film, shape: Shape, scales: List<Scale> }
@@ -75,6 +76,10 @@ fn comparison(measure: Measure, reading: Amount?) -> Text {
 
 // `warm` is the position of the pleat that has the warm color in this frame.
 pub fn Stage.session_frame(self, practice: Practice, at: Size, warm: Size?) -> List<Line> {
+  proved require if warm is some(pleat) {
+    pleat < practice.measures.size and settling.is_steady(practice.measures[pleat], at)
+  }
+
   session = practice.sessions[at]
   measures = practice.measures
   pleats = List.filled_by(measures.size, column => Pleat {

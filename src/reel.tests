@@ -247,17 +247,32 @@ test "a pleat that rests, moves and rests again is only steady in its final rest
   ]
 }
 
-// README.md's rule, for an example of 0 with a margin of 2, worked out the slow way.
-fn model_warm_from(readings: [Int]) -> Int? {
-  for since in 0..readings.size - 4 {
-    rest = readings[since..]
-    five = copy rest[..5]
-    is_one_way = five.is_sorted() or five.reversed().is_sorted()
-    if is_one_way and Set.of(five).size > 2 { continue }
-    if rest.all(a => a.abs() > 2 and rest.all(b => a - b <= 2)) { return since + 4 }
+// README.md's rule, for an example of 0 with a margin of 2, worked out the slow way. Returns the
+// position of the first steady session.
+fn model_steady_from(readings: [Int?]) -> Int? {
+  var run = List<Int>()
+  for start in reverse 0..readings.size {
+    rest = readings[start..].filter_map(reading => reading)
+    has_no_blanks = rest.size == readings.size - start
+    if has_no_blanks and rest.all(a => a.abs() > 2 and rest.all(b => a - b <= 2)) { run = rest }
   }
 
-  none
+  var steady_from: Int? = none
+  for count in 5..=run.size {
+    ten = run[max(count - 10, 0)..count]
+    var signs = List<Int>()
+    for j in 0..ten.size {
+      for i in 0..j { signs.push((ten[j] - ten[i]).sign()) }
+    }
+
+    if F64(signs.sum().abs()) >= F64(signs.size) / 2.0 {
+      steady_from = none
+    } else if steady_from is none {
+      steady_from = readings.size - run.size + count - 1
+    }
+  }
+
+  steady_from
 }
 
 type Level = Int where -5 <= it <= 3
@@ -271,7 +286,7 @@ test "the warm frames and the closing card follow a plain model" (
   readings = List.filled_by(8, at => levels[if at < change_at % 8 { 0 } else { 1 }] + wobbles[at])
   log = "date,a,b\nexample,0,0\nmargin,2,0\n" + readings.map(n => "2026-01-01,{n},0\n").join("")
   frames = frames_of(log)
-  warm_from = model_warm_from(readings)
+  warm_from = model_steady_from(readings.map(n => some(n)))
   for frame in frames {
     words = words_in(frame).words().map(word => Text(word))
     number = if words[0] == "No." { words[1].to_int() } else { none }
@@ -280,6 +295,64 @@ test "the warm frames and the closing card follow a plain model" (
   }
 
   expect words_in(frames[frames.size - 1]).starts_with("This part was") == (warm_from is not none)
+}
+
+// Most steps stay within the margin, so that runs outlast the ten readings that are compared.
+type Step = Int where 0 <= it <= 30
+data Walk { steps: [Step; 16], is_falling: Bool }
+
+// A walk wanders, holds and drifts among 3, 4 and 5. Now and then it matches, strays or is blank.
+fn Walk.readings(self) -> List<Int?> {
+  var level = 0, readings = List<Int?>()
+  for step in @steps {
+    if step is 1..=5 { level = min(level + 1, 2) }
+    if step is 6..=8 { level = max(level - 1, 0) }
+    readings.push(match step {
+      20 => none
+      21 => 2
+      22 => 6
+      else => if @is_falling { 5 - level } else { 3 + level }
+    })
+  }
+
+  readings
+}
+
+type SessionCount = Int where 4 <= it <= 16
+
+test "only a pleat at rest to the end is warm, and only settled ones get cards" (
+  walks: [Walk; 2],
+  sessions: SessionCount,
+) {
+  columns = walks.map(walk => copy walk.readings()[..sessions])
+  var log = "date,a,b\nexample,0,0\nmargin,2,2\n"
+  for at in 0..sessions {
+    cells = columns.map(column => column[at].map(n => "{n}") else "")
+    log += "2026-03-{(at + 1).zero_pad(2)},{cells.join(",")}\n"
+  }
+
+  var settled = List<(Int, Text)>()
+  for at, name in ["a", "b"] {
+    if model_steady_from(columns[at]) is some(first) { settled.push((first, name)) }
+  }
+
+  settled.sort()
+  said = cards_and_warmth(log)
+  marked = said.filter(words => words.starts_with("No. "))
+  places = said.filter(words => words.contains("own place"))
+  closing = said[said.size - 1]
+  some((first, warm)) = settled.first() else {
+    expect marked.is_empty() and places.is_empty() and closing.starts_with("In the last session")
+    return
+  }
+
+  expect marked.size == sessions - first and places.size == 1
+  for at, words in marked { expect words.starts_with("No. {first + at + 1}: {warm} ") }
+  expect places[0].contains("By {first + 1} March, the {warm} had found its own place.")
+  expect closing.starts_with("This part was yours. {warm}: ")
+  expect closing.count("held steady too") == settled.size - 1
+  expect closing.split_text("for the last ").list()[1..].map(rest => rest.cut(' ').0.to_int())
+    == settled.map(((from, _)) => some(sessions - from + 4))
 }
 
 test "a damaged log is refused or drawn, and never crashes" (position: u16, new_byte: u8?) {

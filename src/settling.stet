@@ -2,6 +2,7 @@
 import ./practice { Amount, Measure, Target }
 
 const sessions_to_settle = 5
+const readings_to_compare = 10
 
 // From the session `since` to the end of the log, each reading is there, is outside the example's
 // margin, and is within one margin of each of the others.
@@ -38,6 +39,54 @@ fn start_of_last_plateau(target: Target, readings: [Amount?]) -> Size {
   0
 }
 
+// Compares each value with every later one. They're still moving if the pairs that rise and those
+// that fall differ by at least half of all the pairs, equal ones included.
+fn is_moving(values: [Amount]) -> Bool {
+  // An unbroken climb or fall is never taken for rest, and a level line always is.
+  spec climbs = every j in 0..values.size {
+    every i in 0..j { values[i] < values[j] }
+  }
+
+  spec sinks = every j in 0..values.size {
+    every i in 0..j { values[i] > values[j] }
+  }
+
+  spec is_level = every value in values { value == values[0] }
+  claim if climbs or sinks { result }
+  claim if is_level and values.size > 1 { not result }
+
+  var pairs = 0, rises = 0, falls = 0
+  for at, earlier in values {
+    invariant if climbs { rises == pairs and falls == 0 }
+    invariant if sinks { falls == pairs and rises == 0 }
+    invariant if is_level { rises == 0 and falls == 0 }
+    invariant if at > 0 and values.size > 1 { pairs > 0 }
+
+    later = values[at + 1..]
+    pairs += later.size
+    rises += later.count(value => value > earlier)
+    falls += later.count(value => value < earlier)
+  }
+
+  2 * (rises - falls).abs() >= pairs
+}
+
+// A session of the plateau is judged from its fifth on, by the plateau's last ten readings so far.
+fn is_at_rest(readings: [Amount?], plateau_start: Size, session: Size) -> Bool {
+  require session < readings.size
+
+  if session + 1 - plateau_start < sessions_to_settle { return false }
+  recent = readings[plateau_start..session + 1].last_items(readings_to_compare)
+  not is_moving(recent.filter_map(reading => reading))
+}
+
+// The measure is at rest in this session and in every later one. Nothing else may be called steady.
+pub spec fn is_steady(measure: Measure, session: Int) -> Bool {
+  start = start_of_last_plateau(measure.target, measure.readings)
+  0 <= session < measure.readings.size
+    and every later in session..measure.readings.size { is_at_rest(measure.readings, start, later) }
+}
+
 // Returns 1 if the reading after `at` is higher, -1 if it's lower, and otherwise 0.
 fn step(readings: [Amount?], at: Size) -> Int {
   (some(before), some(after)) = (readings[at], readings[at + 1]) else return 0
@@ -66,6 +115,11 @@ fn settled_since(measure: Measure) -> Size? {
       and not is_creeping(measure.readings, since)
   }
 
+  // It's steady in all of its final rest, and nowhere else.
+  claim every session in 0..measure.readings.size {
+    is_steady(measure, session) == (result is some(since) and session >= since + 4)
+  }
+
   // A steady difference isn't overlooked.
   spec last_five = measure.readings.size - 5
   claim if stays_apart(measure.target, measure.readings, last_five)
@@ -88,11 +142,20 @@ pub data Settled { measure: Size, since: Size }
 // The difference has only become steady in the last of the five sessions.
 pub fn Settled.steady_at(self) -> Size { @since + sessions_to_settle - 1 }
 
+// Each of these is steady from the session that it says.
+pub spec fn have_settled(measures: [Measure], settled: [Settled]) -> Bool {
+  every one in settled {
+    one.measure < measures.size and is_steady(measures[one.measure], one.since + 4)
+  }
+}
+
 // Returns the measures that have settled, with the one that did so first at the front.
 pub fn find(measures: [Measure]) -> List<Settled> {
   claim every settled in result {
     settled.measure < measures.size and settled_since(measures[settled.measure]) == settled.since
   }
+
+  claim have_settled(measures, result)
 
   var found = List<Settled>()
   for at, measure in measures {
