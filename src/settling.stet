@@ -87,32 +87,11 @@ pub spec fn is_steady(measure: Measure, session: Int) -> Bool {
     and every later in session..measure.readings.size { is_at_rest(measure.readings, start, later) }
 }
 
-// Returns 1 if the reading after `at` is higher, -1 if it's lower, and otherwise 0.
-fn step(readings: [Amount?], at: Size) -> Int {
-  (some(before), some(after)) = (readings[at], readings[at + 1]) else return 0
-  (after.units - before.units).sign()
-}
-
-// Five readings that move more than once, and always the same way, are still going somewhere,
-// however slowly.
-fn is_creeping(readings: [Amount?], since: Size) -> Bool {
-  var ups = 0, downs = 0
-  for at in since..since + sessions_to_settle - 1 {
-    direction = step(readings, at)
-    if direction > 0 { ups += 1 }
-    if direction < 0 { downs += 1 }
-  }
-
-  (ups >= 2 and downs == 0) or (downs >= 2 and ups == 0)
-}
-
-// Returns the first of five sessions in which a measure came to rest away from the example, if it
-// has stayed there ever since.
+// If a measure is at rest in the last session, returns the session that its cards count from.
+// That's four before its final unbroken rest began.
 fn settled_since(measure: Measure) -> Size? {
   claim if result is some(since) {
-    since + 5 <= measure.readings.size
-      and stays_apart(measure.target, measure.readings, since)
-      and not is_creeping(measure.readings, since)
+    since + 5 <= measure.readings.size and stays_apart(measure.target, measure.readings, since)
   }
 
   // It's steady in all of its final rest, and nowhere else.
@@ -120,26 +99,24 @@ fn settled_since(measure: Measure) -> Size? {
     is_steady(measure, session) == (result is some(since) and session >= since + 4)
   }
 
-  // A steady difference isn't overlooked.
-  spec last_five = measure.readings.size - 5
-  claim if stays_apart(measure.target, measure.readings, last_five)
-      and not is_creeping(measure.readings, last_five) {
-    result is not none
-  }
-
   readings = measure.readings
-  for since in start_of_last_plateau(measure.target, readings)
-      ..readings.size - sessions_to_settle + 1 {
-    if not is_creeping(readings, since) { return since }
+  plateau_start = start_of_last_plateau(measure.target, readings)
+  var rest_start = readings.size
+  while rest_start > 0 and is_at_rest(readings, plateau_start, rest_start - 1) {
+    invariant every session in rest_start..readings.size {
+      is_at_rest(readings, plateau_start, session)
+    }
+
+    rest_start -= 1
   }
 
-  none
+  if rest_start == readings.size { none } else { rest_start - (sessions_to_settle - 1) }
 }
 
 // `measure` is a position in the log's measures.
 pub data Settled { measure: Size, since: Size }
 
-// The difference has only become steady in the last of the five sessions.
+// The first session of the final rest, which is the fifth that the cards count.
 pub fn Settled.steady_at(self) -> Size { @since + sessions_to_settle - 1 }
 
 // Each of these is steady from the session that it says.

@@ -26,7 +26,9 @@ test "a difference that isn't steady hasn't settled" {
 }
 
 test "a creep settles once it stops" {
-  expect settled_since(thumb([19.3, 19.2, 19.1, 19, 19, 19, 19])) == 2
+  creep: List<Amount?> = [19.3, 19.2, 19.1, 19, 19, 19, 19, 19, 19, 19, 19]
+  expect settled_since(thumb(copy creep[..each(5..=10)])) is none
+  expect settled_since(thumb(creep)) == 6
 }
 
 test "the measure that settled first comes first, and ties keep their order" {
