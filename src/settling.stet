@@ -134,6 +134,13 @@ pub fn find(measures: [Measure]) -> List<Settled> {
 
   claim have_settled(measures, result)
 
+  // No measure that has settled is left out.
+  claim every at, measure in measures {
+    if is_steady(measure, measure.readings.size - 1) {
+      any settled in result { settled.measure == at }
+    }
+  }
+
   var found = List<Settled>()
   for at, measure in measures {
     if settled_since(measure) is some(since) { found.push(Settled { measure: at, since }) }
