@@ -1,14 +1,7 @@
 # Notes
 
 ## Open questions about the spec
-- **Sepia is itself a warm color.** The reel uses a grayish sepia, so that the one saturated orange
-  reads as "the only warm color".
-- **What if several pleats settle apart?** The spec speaks of one. Only the pleat that has been
-  steady longest is warm (the leftmost, in a tie). The closing card names the others.
-- **Is "the same scale" one scale for all pleats?** Measurements have different units, so each pleat
-  has its own, measured from the outline and not from zero. It's the same in every frame.
-- **How steady is "steady"?** The spec gives no number. README.md has the rule, which would rather
-  withhold the color than give it to a pleat that's still on its way.
+None.
 
 ## Rules that must always hold
 1. A pleat stands as far above or below the outline as my number is from the example's. It's never
@@ -19,11 +12,17 @@
 4. Every session that I logged gets one frame, in order of date, with a labeled pleat for each
    measurement.
 5. If my log has a mistake, I'm told where, and I never get a reel that was drawn from a guess.
+6. No frame is warm or marked steady unless that pleat is at rest in it and in every later frame.
+   README.md says what "at rest" and "settled" mean.
+7. No card calls a pleat mine, steady or in its own place unless it has settled.
 
 ## Other rules that a user would notice
 - Sessions are sorted by date. Those of one day keep the log's order, and each counts as a session.
 - A blank reading leaves its slice of the dumpling empty, and ends any streak.
 - A row with too few or too many cells is refused, but it may leave off a note at its end.
+- The sepia is grayish, so that the one saturated orange reads as the only warm color.
+- If two pleats have been steady equally long, the leftmost is the warm one.
+- Each pleat has its own scale, measured from the outline and not from zero.
 - A pleat's scale fits its widest miss into three rows, is at least two margins to a row, and is
   rounded up to one significant digit. So one wild reading flattens that pleat in the other frames.
 - A dumpling gapes and leans more the further its pleats are from the outline. That never moves a

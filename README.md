@@ -88,10 +88,20 @@ Numbers may be negative, and have up to 6 decimal places, within a billion of 0.
   misses three in a row, when every pleat first matches, after a long gap in the log, and when the
   warm pleat settles. A card says "In March" only if all of that month's sessions bear it out, and
   otherwise it gives the day.
-- **The warm color.** A pleat has settled if, from some session to the end of the log, its readings
-  are all outside the example's margin and within one margin of each other. That has to last at
-  least five sessions, with no blanks, and the first five can't be creeping (moving twice or more,
-  always the same way). The pleat is warm from the fifth on, and is marked `◆ steady`.
+- **The warm color** goes to a pleat that has settled. If several have, only the one that has been
+  steady longest is warm, and the closing card names the others.
+  1. A pleat's *closing run* is the longest run of sessions to the end of the log with no blanks, all
+     outside the example's margin, and within one margin of each other.
+  2. Each session of that run is judged, from its fifth on. Take the run's last ten readings up to and
+     including that session, or all if there are fewer. Compare each with every later one, and count
+     the pairs that rise and those that fall. If the counts differ by at least half of all the pairs,
+     equal pairs included, the pleat is still *moving*. Otherwise it's *at rest*.
+  3. A pleat has *settled* if it's at rest in the last session. It's *steady* from the first session
+     of that final unbroken rest, which is where the warm color and the mark `◆ steady` begin. Its
+     cards count from four sessions before that.
+
+  No rule can always tell a slow climb from scatter. A very slow climb can pass, as can one that
+  follows a dip, and a level pleat can miss by chance.
 
 ## What's proved, and what's tested
 **Proved,** for every log:
@@ -102,8 +112,14 @@ Numbers may be negative, and have up to 6 decimal places, within a billion of 0.
 - The session that's found to be the first in which everything matched is the first.
 - A pleat is only found to have settled if at least its last five readings are there, are within one
   margin of each other, and are all beyond the margin on the same side of the example.
+- A frame is only given a warm pleat if that pleat is found to be at rest there and in every later
+  session, and the cards are only given pleats that have settled. A pleat that's at rest in the last
+  session is always found to have settled, and to be steady from the start of its final rest.
+- Readings that rise at every step, or fall at every step, are counted as moving, and equal ones as
+  at rest.
 
 **Only tested:** reading the log; drawing those heights, on one scale in every frame (the tests read
 the dots back from the printed characters); that no turning point is overlooked; the cards' words,
-dates and counts, and the gaps in the log; the rule about creeping; and that the warm color and the
-closing card go to the settled pleat and to nothing else.
+dates and counts, and the gaps in the log; picking the ten readings that judge a session, and counting
+the pairs of any that are uneven; that the pleat that has been steady longest gets the warm color; and
+that the color and the words are printed for the pleats that were given, and for nothing else.

@@ -31,6 +31,13 @@ test "a creep settles once it stops" {
   expect settled_since(thumb(creep)) == 6
 }
 
+// These are limits of the rule, which README.md owns up to.
+test "a very slow climb passes, as does one after a dip, and a level pleat can miss" {
+  expect settled_since(thumb([19, 19, 19, 19, 19, 19, 19, 19, 19.1, 19.2])) == 0
+  expect settled_since(thumb([19.6, 19.6, 19.6, 19, 19.1, 19.2, 19.3, 19.4, 19.5, 19.6])) == 1
+  expect settled_since(thumb([19, 19, 19, 19.1, 19.1])) is none
+}
+
 test "the measure that settled first comes first, and ties keep their order" {
   late = thumb([0, 19, 19, 19, 19, 19])
   early = thumb([9, 9, 9, 9, 9, 9])
