@@ -1,5 +1,6 @@
 // These tests run the real main on a simulated machine.
-import server/scenarios { CommandResult, run_command, start_command }
+import server/scenarios { CommandResult, run_command, start_command, write_file }
+import ./screen { Printed, Rgb, on_screen }
 
 const short_log = "date,height (mm)\nexample,30\n2026-01-05,22\n"
 
@@ -66,5 +67,57 @@ test "--pause plays the frames one at a time" with scenarios {
     expect not process.terminal_output().contains("No. 1")
     expect process.wait_for_exit(1m) == 0
     expect process.terminal_output().contains("In the last session")
+  })
+}
+
+// The characters of each line that are in such a color, for the lines that have any.
+fn lines_in(screen: [List<Printed>], is_wanted: fn(Rgb) -> Bool) -> List<Text> {
+  screen
+    .map(
+      line => line.filter(cell => is_wanted(cell.color)).map(cell => "{cell.character}").join("")
+    )
+    .map(text => text.words().list().join(" "))
+    .filter(text => not text.is_empty())
+}
+
+fn is_picture(text: Str) -> Bool {
+  text.char_list().all(c => c is ' ' | '\u{2800}'..='\u{28ff}')
+}
+
+test "on any terminal, only the settled pleat is printed in a warm color" with scenarios {
+  (variables, first_code) =
+    each(("TERM=xterm", "40m"), ("TERM=xterm-256color", "48;5;"), ("COLORTERM=truecolor", "48;2;"))
+
+  with_tool(() => {
+    log = "date,a,b\nexample,0,0\n" + "2026-01-01,0,7\n".repeat(5)
+    write_file("settled.csv", log)
+    output = run_command("{variables} settled.csv", has_terminal: true).stdout
+    expect output.starts_with("\u{1b}[{first_code}")
+
+    screen = output.lines().map(line => on_screen(line))
+    expect screen.map(line => line.map(cell => "{cell.character}").join(""))
+      == run_command("settled.csv").stdout.lines().map(line => Text(line))
+
+    fifth =
+      output.lines().find_where(line => line.contains("No. 5")) else panic("a frame is missing")
+    expect lines_in(screen[..fifth], color => color.is_warm()).is_empty()
+    warm = lines_in(screen[fifth..], color => color.is_warm())
+    expect warm.filter(text => not is_picture(text)) == ["b", "7", "▲ 7", "◆ steady"]
+    expect warm.any(text => text.contains("⣿"))
+
+    // The rest of that dumpling is sepia, with a silver outline.
+    expect lines_in(screen[fifth..], color => color.is_sepia()).any(text => text.contains("⣿"))
+    expect lines_in(screen[fifth..], color => color.is_silver()).any(text => is_picture(text))
+  })
+}
+
+test "NO_COLOR and --color have the last word at a terminal" with scenarios {
+  with_tool(() => {
+    expect not run_command(
+      each("NO_COLOR=1 log.csv", "log.csv --color never"),
+      has_terminal: true,
+    ).stdout.has(0x1b)
+    expect run_command("NO_COLOR=1 log.csv --color always", has_terminal: true).stdout
+      .starts_with("\u{1b}[48;2;")
   })
 }
