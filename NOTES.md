@@ -20,6 +20,8 @@ None.
 - Sessions are sorted by date. Those of one day keep the log's order, and each counts as a session.
 - A blank reading leaves its slice of the dumpling empty, and ends any streak.
 - A row with too few or too many cells is refused, but it may leave off a note at its end.
+- A quoted cell may have several lines, but it's refused if a later one begins like a row: with a
+  date, `example`, `margin` or `card`, and then a comma.
 - The sepia is grayish, so that the one saturated orange reads as the only warm color.
 - If two pleats have been steady equally long, the leftmost is the warm one.
 - Each pleat has its own scale, measured from the outline and not from zero.

@@ -103,12 +103,15 @@ type DatedRow { date: time.Date, row: Row }
 // The rows below the header.
 type Body { example: Row, margin: Row?, card: Row?, sessions: List<DatedRow> }
 
+// Every other row below the header is a session.
+fn is_row_name(key: Str) -> Bool { key is "example" | "margin" | "card" }
+
 fn read_body(take rows: List<Row>, header: Header) -> Body {
   var named = Map<Text, Row>(), sessions = List<DatedRow>()
   for row in take rows {
     key = row.key()
     row.check_width(header.width)
-    if key is "example" | "margin" | "card" {
+    if is_row_name(key) {
       if named.has(key) { fail row.mistake("there's already a row for \"{key}\"") }
       if key != "card" { header.check_numbers_fit(row) }
       named[key] = row
@@ -158,10 +161,32 @@ fn clean(cell: Str) -> Text {
   printf.replace_control_chars(unicode.trim(cell).words().list().join(" "))
 }
 
+// Two stray quotes, such as ditto marks, make one cell of all the rows between them. Returns the
+// first cell of a row that was swallowed like that.
+fn swallowed_row(cell: Str) -> Text? {
+  for at, line in cell.split('\n').list() {
+    if at > 0 and line.cut(',') is (first, some(_)) {
+      key = unicode.trim(first)
+      if is_row_name(key.lower_ascii()) or time.Date.parse(key) is not none { return Text(key) }
+    }
+  }
+
+  none
+}
+
 fn read_rows(text: Str) -> List<Row> {
   repaired = csv.repair(text, ',', csv.Leniency { quotes: :allow_bare, trim_around_quotes: true })
   var reader = csv.reader(repaired, ','), rows = List<Row>()
   while (reader.next() catch e { fail Mistake { line: e.line, message: "{e.kind.message()}" } }) {
+    for cell in reader.row {
+      if swallowed_row(cell) is some(key) {
+        fail Mistake {
+          line: reader.line,
+          message: "a quote in this row isn't closed before the row for \"{key}\"",
+        }
+      }
+    }
+
     cells = reader.row.map(cell => clean(cell))
     if cells.any(cell => not cell.is_empty()) { rows.push(Row { line: reader.line, cells }) }
   }

@@ -81,3 +81,21 @@ test "each mistake is named, with its line" {
 }
 
 expect parse([0xff]) fails Mistake { line: none, message: "the log isn't UTF-8 text" }
+
+test "a stray quote can't hide a row inside a note" {
+  (rows, hidden) = each(
+    ("2026-01-01,1,\"\n2026-01-02,2,\"\n2026-01-03,3", "2026-01-02"),  // ditto marks
+    ("2026-01-01,1,\"oops\r\n 2026-01-02 ,2,fine\r\n2026-01-03,3,about 3\"", "2026-01-02"),
+    ("2026-01-01,1,\"\nMargin,2,\"", "Margin"),
+  )
+
+  expect mistake_in("date,a,note\nexample,1\n{rows}")
+    == "3: a quote in this row isn't closed before the row for \"{hidden}\""
+}
+
+test "a note may still have several lines, and mention dates" {
+  practice =
+    parse("date,a,note\nexample,1\n2026-01-01,1,\"2025-12-31, again\nYes, since\n2025-12-01\"")
+  expect practice.sessions.map(session => session.note)
+    == ["2025-12-31, again Yes, since 2025-12-01"]
+}
