@@ -130,6 +130,12 @@ fn read_body(take rows: List<Row>, header: Header) -> Body {
     message: "the log needs a row that begins with \"example\", with the measurements to match",
   }
 
+  if header.note_at is some(at) and Number.read(example.cell(at)) is not none {
+    fail example.mistake(
+      "the example has a number under \"note\", which is for captions. If that's a measurement, rename it"
+    )
+  }
+
   Body { example, margin: named.get("margin"), card: named.get("card"), sessions }
 }
 

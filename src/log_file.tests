@@ -99,3 +99,9 @@ test "a note may still have several lines, and mention dates" {
   expect practice.sessions.map(session => session.note)
     == ["2025-12-31, again Yes, since 2025-12-01"]
 }
+
+test "a measurement that's called note isn't quietly made into captions" {
+  expect mistake_in("date,{each("note", "Note (Hz)")},b\nexample,440,1\n2026-01-01,430,1")
+    == "2: the example has a number under \"note\", which is for captions. If that's a measurement, rename it"
+  expect mistake_in("date,note,b\nexample,her last one,1\n2026-01-01,430,1") == "no mistake"
+}
