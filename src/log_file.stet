@@ -201,7 +201,11 @@ fn read_rows(text: Str) -> List<Row> {
 }
 
 pub fn parse(bytes: [u8]) -> Practice {
-  text = bytes.utf8() else fail Mistake { line: none, message: "the log isn't UTF-8 text" }
+  text = bytes.utf8() else fail Mistake {
+    line: bytes.split('\n').list().find_where(line => line.utf8() is none).map(at => at + 1),
+    message: "the log isn't UTF-8 text",
+  }
+
   var rows = read_rows(text)
   header_at = rows.find_where(row => row.key() == "date") else fail Mistake {
     line: none,

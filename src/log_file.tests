@@ -80,7 +80,13 @@ test "each mistake is named, with its line" {
   expect mistake_in(text).starts_with(expected)
 }
 
-expect parse([0xff]) fails Mistake { line: none, message: "the log isn't UTF-8 text" }
+expect parse([0xff]) fails Mistake { line: 1, message: "the log isn't UTF-8 text" }
+
+test "text that isn't UTF-8 is reported with its line" {
+  latin_1_degree: [u8] = [0xb0]
+  log = concat(["date,lean (°),note\r\nexample,1\r\n\r\n2026-01-01,2,by 2", latin_1_degree, "\r\n"])
+  expect parse(log) fails Mistake { line: 4, .. }
+}
 
 test "a stray quote can't hide a row inside a note" {
   (rows, hidden) = each(

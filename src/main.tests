@@ -26,6 +26,15 @@ test "a mistake in the log prints no reel" with scenarios {
   })
 }
 
+test "a log that lacks a row is reported without a line" with scenarios {
+  with_tool(() => {
+    expect run_command("", input: "date,a\n2026-01-06,1\n") == CommandResult {
+      exit_code: 1,
+      stderr: "folded: the log needs a row that begins with \"example\", with the measurements to match\n",
+    }
+  })
+}
+
 test "a file that can't be read" with scenarios {
   with_tool(() => {
     expect run_command("x")
