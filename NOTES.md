@@ -21,7 +21,7 @@ None.
 - A blank reading leaves its slice of the dumpling empty, and ends any streak.
 - A row with too few or too many cells is refused, but it may leave off a note at its end.
 - A quoted cell may have several lines, but it's refused if a later one begins like a row: with a
-  date, `example`, `margin` or `card`, and then a comma.
+  date or `margin`, and then a comma.
 - A column called `note`, with or without a unit, is never a measurement. A log whose example has a
   number there is refused.
 - The sepia is grayish, so that the one saturated orange reads as the only warm color.

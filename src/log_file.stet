@@ -103,15 +103,12 @@ type DatedRow { date: time.Date, row: Row }
 // The rows below the header.
 type Body { example: Row, margin: Row?, card: Row?, sessions: List<DatedRow> }
 
-// Every other row below the header is a session.
-fn is_row_name(key: Str) -> Bool { key is "example" | "margin" | "card" }
-
 fn read_body(take rows: List<Row>, header: Header) -> Body {
   var named = Map<Text, Row>(), sessions = List<DatedRow>()
   for row in take rows {
     key = row.key()
     row.check_width(header.width)
-    if is_row_name(key) {
+    if key is "example" | "margin" | "card" {
       if named.has(key) { fail row.mistake("there's already a row for \"{key}\"") }
       if key != "card" { header.check_numbers_fit(row) }
       named[key] = row
@@ -168,12 +165,13 @@ fn clean(cell: Str) -> Text {
 }
 
 // Two stray quotes, such as ditto marks, make one cell of all the rows between them. Returns the
-// first cell of a row that was swallowed like that.
+// first cell of a session or a margin row that was swallowed, since the reel would be false without
+// it.
 fn swallowed_row(cell: Str) -> Text? {
   for at, line in cell.split('\n').list() {
     if at > 0 and line.cut(',') is (first, some(_)) {
       key = unicode.trim(first)
-      if is_row_name(key.lower_ascii()) or time.Date.parse(key) is not none { return Text(key) }
+      if key.lower_ascii() == "margin" or time.Date.parse(key) is not none { return Text(key) }
     }
   }
 

@@ -111,3 +111,9 @@ test "a measurement that's called note isn't quietly made into captions" {
     == "2: the example has a number under \"note\", which is for captions. If that's a measurement, rename it"
   expect mistake_in("date,note,b\nexample,her last one,1\n2026-01-01,430,1") == "no mistake"
 }
+
+test "a note's line may begin with example or card" {
+  word = each("example", "card")
+  practice = parse("date,a,note\nexample,1\n2026-01-01,1,\"Her\n{word}, again\"")
+  expect practice.sessions.map(session => session.note) == ["Her {word}, again"]
+}

@@ -1,4 +1,5 @@
 // These tests read the finished reel, as its user would.
+import time
 import unicode
 import ./log_file
 
@@ -109,13 +110,25 @@ test "the film's edges stay straight around awkward text" {
         "e\u{301}🥟👩\u{200d}🍳 (\u{301}x)",
         "https://example.com/{"long".repeat(40)}",
         "a word ".repeat(50),
+        "\nexample,",
       )
     )
   )
 }
 
 test "the film's edges stay straight around any text" (text: Text) {
-  check_edges(log_with_text(text))
+  log = log_with_text(text)
+  hides_row = text.split('\n').list()[1..].any(line => {
+    (first, some(_)) = line.cut(',') else return false
+    unicode.trim(first).lower_ascii() == "margin"
+      or time.Date.parse(unicode.trim(first)) is not none
+  })
+
+  if hides_row {
+    expect log_file.parse(log) fails log_file.Mistake { line: 1, .. }
+  } else {
+    check_edges(log)
+  }
 }
 
 test "a long number is never split" {
