@@ -1,7 +1,9 @@
 // These tests read the finished reel, as its user would.
 import time
 import unicode
+import ./ink { Ink }
 import ./log_file
+import ./practice { Amount, Number }
 
 fn frames_of(log: Str) -> List<List<Line>> {
   practice = log_file.parse(log) catch e { panic("the log has a mistake: {e.message}") }
@@ -87,6 +89,129 @@ test "printed heights follow the numbers, by the printed scale" (readings: [(Sma
       expect (F64(drawn) - exact).abs() <= 0.500001
     }
   }
+}
+
+// A dot of a frame's picture. Its height counts from the picture's floor.
+data Dot { height: Int, ink: Ink }
+
+// The dots that are `x` dots from the film's left edge, from the top down.
+fn dots_at(frame: [Line], x: Int) -> List<Dot> {
+  floor = frame.find_last_where(
+    line => line.plain().char_list().any(c => c is '\u{2801}'..='\u{28ff}')
+  ) else panic("the frame has no picture")
+  var dots = List<Dot>()
+  for at, line in frame[..floor + 1] {
+    (character, ink) = line.runs.flat_map(run => run.text.char_list().map(c => (c, run.ink)))[x / 2]
+    if character is not '\u{2801}'..='\u{28ff}' { continue }
+    for down, bit in [[0x01, 0x02, 0x04, 0x40], [0x08, 0x10, 0x20, 0x80]][x % 2] {
+      if (Int(character) & bit) != 0 { dots.push(Dot { height: 4 * (floor - at) + 3 - down, ink }) }
+    }
+  }
+
+  dots
+}
+
+// The x of the middle of a label. One that can't be centered exactly is a dot to the left.
+fn middle_of(frame: [Line], label: Str) -> Int {
+  for line in frame {
+    if line.plain().cut_text(" {label} ") is (before, some(_)) {
+      return 2 * (before.char_count() + 1) + label.size
+    }
+  }
+
+  panic("the label {label} is missing")
+}
+
+// A column of a log. The length of its name and its numbers decides how wide the pleats are.
+data Column { name_size: Size, example: Amount, margin: Amount, readings: List<Amount?> }
+
+fn name_of(columns: [Column], at: Size) -> Text {
+  "{Char(u8(65 + at))}".repeat(columns[at].name_size)
+}
+
+// In each session, the highest dot at `x` is as far from the example's as the reading is, to the
+// nearest dot. A blank leaves just the dumpling's underside.
+fn is_true_at(
+  x: Int,
+  column: Column,
+  per_row: Number,
+  example: [Line],
+  sessions: [List<Line>],
+) -> Bool {
+  outline = dots_at(example, x)[0].height
+  for at, reading in column.readings {
+    dots = dots_at(sessions[at], x)
+    if (dots.size == 1) != (reading is none) { return false }
+
+    value = reading else continue
+    error = (dots[0].height - outline) * per_row.units - 4 * (value.units - column.example.units)
+    if 2 * error.abs() > per_row.units { return false }
+  }
+
+  true
+}
+
+fn check_heights(columns: [Column]) {
+  names = List.filled_by(columns.size, at => name_of(columns, at))
+  var log = "date,{names.join(",")}\n"
+  log += "example,{columns.map(column => "{column.example}").join(",")}\n"
+  log += "margin,{columns.map(column => "{column.margin}").join(",")}\n"
+  for at in 0..columns[0].readings.size {
+    cells = columns.map(column => column.readings[at].map(reading => "{reading}") else "")
+    log += "2026-01-01,{cells.join(",")}\n"
+  }
+
+  frames = frames_of(log)
+  example = frames[1]
+  sessions = frames.filter(frame => frame[0].plain().contains("No. "))
+  key = words_in(example).words().list().last_items(columns.size).map(word => Text(word))
+  for at, column in columns {
+    per_row = Number.read(key[at]) else panic("the key is made of numbers")
+    middle = middle_of(example, names[at])
+    expect sessions.all(frame => middle_of(frame, names[at]) == middle)
+    expect [middle, middle + 1].any(x => is_true_at(x, column, per_row, example, sessions))
+  }
+}
+
+type NameSize = Int where 1 <= it <= 15
+type Places = Int where 0 <= it <= 6
+
+// Its numbers are whole multiples of its last decimal place.
+data Drawn {
+  name_size: NameSize,
+  places: Places,
+  example: Small,
+  margin: Wobble,
+  readings: [Small?; 3],
+}
+
+fn Drawn.number(self, n: Int) -> Amount { Number.units(n * Int(10).pow(6 - @places)) }
+
+test "printed heights are true for any number of pleats, with any width, decimals and blanks" (
+  first: Drawn,
+  others: List<Drawn>,
+) {
+  check_heights(([first] + others.first_items(7)).map(drawn => Column {
+    name_size: drawn.name_size,
+    example: drawn.number(drawn.example),
+    margin: drawn.number(drawn.margin),
+    readings: drawn.readings.map(reading => reading.map(n => drawn.number(n))),
+  }))
+}
+
+test "printed heights are true for the largest and the smallest numbers" {
+  columns = [
+    Column { name_size: 2, example: -1_000_000_000, margin: 0, readings: [1_000_000_000, 0, none] },
+    Column { name_size: 3, example: 0, margin: 0, readings: [-0.000003, none, 0.000001] },
+    Column {
+      name_size: 4,
+      example: 5,
+      margin: 1_000_000_000,
+      readings: [none, -999_999_999.999999, 5],
+    },
+  ]
+
+  check_heights(columns[each(0..3)..])
 }
 
 fn check_edges(log: Str) {
@@ -190,6 +315,18 @@ test "when two pleats settle, one is warm and the closing card names both" {
       "This part was yours. b: -2 for the last 6 sessions, where the example was 0",
       "The a held steady too. a: 3 for the last 5 sessions, where the example was 0",
     ].join(" ")
+}
+
+test "the warm dough stands above the settled pleat's label, and above no other" {
+  (names, settled, value) = (["AAAA", "BBBB", "CCCC"], each(0..3), each(-9, 9))
+  cells = List.filled_by(3, at => if at == settled { "{value}" } else { "0" })
+  log = "date,{names.join(",")}\nexample,0,0,0\n" + "2026-01-01,{cells.join(",")}\n".repeat(5)
+  frame = session_frames(log)[4]
+  for at, name in names {
+    dots = dots_at(frame, middle_of(frame, name))
+    expect (dots[0].ink == :warm) == (at == settled)
+    expect dots.any(dot => dot.ink == :warm) == (at == settled)
+  }
 }
 
 // Daily sessions from 1 March 2026, toward 120 bpm with the default margin of 6.
