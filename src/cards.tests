@@ -6,8 +6,9 @@ fn read(log: Str) -> Practice {
 
 // Each statement, after the number of the session that it comes before.
 fn said(log: Str) -> List<Text> {
+  practice = read(log)
   var all = List<Text>()
-  for at, card in at_turning_points(read(log), []) {
+  for at, card in at_turning_points(practice, settling.find(practice.measures)) {
     for statement in card {
       all.push("{at + 1}: {statement.words} [{statement.evidence}]")
     }
@@ -63,6 +64,35 @@ test "the opening and closing cards count what's there" {
     },
   ]
   expect closing(read("date,a\nexample,1"), []) == [Statement { words: "No sessions yet." }]
+}
+
+test "the opening card gives the earliest and the latest date" {
+  practice = read("date,a\nexample,1\n2026-03-08,1\n2027-01-02,1\n2025-12-31,1\n2026-05-05,1")
+  expect opening(practice)[1].words == "4 sessions, from 31 December 2025 to 2 January 2027"
+  expect opening(read("date,a\nexample,1\n2026-03-08,1\n2026-03-08,2"))[1].words
+    == "2 sessions, on 8 March 2026"
+}
+
+// Daily sessions from 1 March 2026.
+fn daily(readings: [Int]) -> Text {
+  List.filled_by(readings.size, at => "2026-03-{(at + 1).zero_pad(2)},{readings[at]}\n").join("")
+}
+
+test "with a margin of 0, a match is the same as the example, and a drift is different" {
+  expect said("date,slips\nexample,0\n" + daily([1, 0, 0, 0, 2, 1, 2])) == [
+    "2: On 2 March, the slips matched the example. [slips: the same as the example, 3 sessions in a row]",
+    "5: On 5 March, the slips drifted from the example. [slips: different from the example, 3 sessions in a row]",
+  ]
+}
+
+test "each card for a settled pleat gives the range of just the sessions that it counts" {
+  log = "date,tempo\nexample,120\n" + daily([90, 101, 102, 101, 102, 101, 104, 99, 101])
+  expect said(log)
+    == ["6: By 6 March, the tempo had found its own place. [101 to 102, 5 sessions in a row]"]
+
+  practice = read(log)
+  expect closing(practice, settling.find(practice.measures))[0].evidence
+    == "tempo: 99 to 104 for the last 8 sessions, where the example was 120"
 }
 
 type Gap = Int where 0 <= it <= 25

@@ -34,3 +34,14 @@ test "a pause is long for this log" {
   expect pauses_after([0, 0, 0, 30, 30, 30, 60, 60]) == []
   expect pauses_after([0]) == [] and pauses_after([]) == []
 }
+
+test "a pause is at least three times the usual gap" {
+  expect pauses_after([0, 14, 28, 42, each(42..84)]) == []
+  expect pauses_after([0, 14, 28, 42, 84]) == [Pause { ends_at: 4, days: 42 }]
+}
+
+test "the usual gap is the median, or the shorter of two in the middle" {
+  expect pauses_after([0, 1, 12, 42]) == []
+  expect pauses_after([0, 1, 11, 41]) == [Pause { ends_at: 3, days: 30 }]
+  expect pauses_after([0, 1, 11, 41, 61]) == [Pause { ends_at: 3, days: 30 }]
+}
