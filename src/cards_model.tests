@@ -1,0 +1,181 @@
+// Compares every word of every card with a slow model, which is written from README.md and
+// NOTES.md. The model is only told which pleats have settled, since reel.tests has a model for
+// that.
+import time
+import ./cards { Statement }
+import ./log_file
+import ./settling { Settled }
+
+const names = ["a", "b"]
+
+const months = [
+  "January", "February", "March", "April", "May", "June", "July", "August", "September", "October",
+  "November", "December",
+]
+
+// Each example is 10 g. A column has a reading for each date.
+data Model { dates: List<time.Date>, columns: List<List<Int?>>, margin: Int }
+
+fn Model.log(self) -> Text {
+  headings = names[..@columns.size].map(name => ",{name} (g)").join("")
+  var log = "theirs,hers\nyours,his\ndate{headings}\n"
+  log += "example{",10".repeat(@columns.size)}\nmargin{",{@margin}".repeat(@columns.size)}\n"
+  for at, date in @dates {
+    log += "{date},{@columns.map(column => column[at].map(n => "{n}") else "").join(",")}\n"
+  }
+
+  log
+}
+
+// In a pattern, = is a match, x is a miss and _ is a blank.
+fn Model.pattern(self, column: Size) -> Text {
+  @columns[column]
+    .map(reading => reading.map(n => if (n - 10).abs() <= @margin { "=" } else { "x" }) else "_")
+    .join("")
+}
+
+fn Model.marks(self, at: Size) -> Text {
+  List.filled_by(@columns.size, column => Text(@pattern(column)[at..at + 1])).join("")
+}
+
+fn Model.month(self, at: Size) -> Text {
+  date = @dates[at]
+  year = if @dates.all(other => other.year == date.year) { "" } else { " {date.year}" }
+  months[date.month - 1] + year
+}
+
+fn Model.day(self, at: Size) -> Text { "{@dates[at].day} {@month(at)}" }
+
+fn Model.range(self, column: Size, start: Size, end: Size) -> Text {
+  values = @columns[column][start..end].filter_map(reading => reading).sorted()
+  (low, high) = (values[0], values[end - start - 1])
+  if low == high { "{low} g" } else { "{low} to {high} g" }
+}
+
+fn Model.quiet(self, at: Size) -> Text? {
+  if at == 0 { return none }
+
+  var days = @dates.map(date => Int(date.day_number()))
+  gap = days[at] - days[at - 1]
+  if gap < 21 { return none }
+
+  days.dedup()
+  gaps = List.filled_by(days.size - 1, day => days[day + 1] - days[day])
+  if 2 * gaps.count(other => 3 * other <= gap) < gaps.size { return none }
+  "The log was quiet for {gap} days. []"
+}
+
+fn Model.turn(self, column: Size, at: Size) -> Text? {
+  pattern = @pattern(column)
+  (before, after) = (pattern[..at], pattern[at..])
+  was_held =
+    before.contains("===") and not before.split_text("===").list().last_items(1)[0].contains("xxx")
+  (mark, event, distance) = if after.starts_with("===") and before.has('x') and not was_held {
+    ("=", "matched", if @margin == 0 { "the same as" } else { "within {@margin} g of" })
+  } else if after.starts_with("xxx") and was_held {
+    (
+      "x",
+      "drifted from",
+      if @margin == 0 { "different from" } else { "more than {@margin} g from" },
+    )
+  } else {
+    return none
+  }
+
+  if before.ends_with(mark) { return none }
+
+  count = after.bytes.find_where(other => other != mark[0]) else after.size
+  others = @dates[..at] + @dates[at + count..]
+  shares_month = others.any(date => date.year == @dates[at].year and date.month == @dates[at].month)
+  when = if shares_month { "On {@day(at)}" } else { "In {@month(at)}" }
+  name = names[column]
+  "{when}, the {name} {event} hers. [{name}: {distance} hers, {count} sessions in a row]"
+}
+
+fn Model.card(self, at: Size, settled: [Settled]) -> List<Text> {
+  var said: List<Text?> = [@quiet(at)]
+  for column in 0..@columns.size { said.push(@turn(column, at)) }
+  if List.filled_by(@dates.size, session => @marks(session)).find("==") == at {
+    said.push("On {@day(at)}, every pleat matched hers. [for the first time in this log]")
+  }
+
+  if settled.first() is some(warm) and at == warm.since + 4 {
+    range = @range(warm.measure, at - 4, at + 1)
+    said.push(
+      "By {@day(at)}, the {names[warm.measure]} had found its own place. [{range}, 5 sessions in a row]"
+    )
+  }
+
+  said.filter_map(words => words)
+}
+
+fn Model.opening(self) -> List<Text> {
+  dates = @dates.map(date => "{date.day} {months[date.month - 1]} {date.year}")
+  (some(first), some(last)) = (dates.first(), dates.last()) else return ["A Practice Reel []"]
+  count = if dates.size == 1 { "1 session" } else { "{dates.size} sessions" }
+  span = if first == last { "on {first}" } else { "from {first} to {last}" }
+  ["A Practice Reel []", "{count}, {span} []"]
+}
+
+fn Model.closing(self, settled: [Settled]) -> List<Text> {
+  if @dates.is_empty() { return ["No sessions yet. []"] }
+
+  if settled.is_empty() {
+    marks = @marks(@dates.size - 1)
+    pleats = ["1 pleat", "2 pleats"][marks.size - 1]
+    blanks = ["", "1 was not measured", "2 were not measured"][marks.count("_")]
+    return ["In the last session, {marks.count("=")} of {pleats} matched hers. [{blanks}]"]
+  }
+
+  List.filled_by(settled.size, at => {
+    Settled { measure, since } = settled[at]
+    words = if at == 0 { "This part was his." } else { "The {names[measure]} held steady too." }
+    range = @range(measure, since, @dates.size)
+    "{words} [{names[measure]}: {range} for the last {@dates.size - since} sessions, where hers was 10 g]"
+  })
+}
+
+fn quoted(card: [Statement]) -> List<Text> { card.map(item => "{item.words} [{item.evidence}]") }
+
+// The readings come in stretches, since scattered ones would seldom turn or settle.
+data Stretch { sessions: u8, levels: [u8; 2], wobbles: [u8; 3], gaps: [u8; 2] }
+
+const levels: [Int?; 6] = [10, 14, 8, 10, 3, none]
+const gap_choices = [1, 0, 7, 10, 10, 14, 20, 21, 29, 30, 42, 365]
+
+fn model_of(stretches: [Stretch], column_count: Size, margin: Int) -> Model {
+  var model = Model { dates: [], columns: List.filled(column_count, List<Int?>()), margin }
+  var date = time.Date { year: 2026, month: 1, day: 20 }
+  for stretch in stretches {
+    for at in 0..[3, 1, 7, 2, 5, 4][stretch.sessions % 6] {
+      date = date.plus_days(gap_choices[stretch.gaps[min(at, 1)] % 12]) else panic("that's a date")
+      model.dates.push(date)
+      for column, edit readings in model.columns {
+        wobble = Int(stretch.wobbles[at / 2 % 3]) % (margin + 1)
+        readings.push(levels[stretch.levels[column] % 6].map(level => level + wobble))
+      }
+    }
+  }
+
+  model
+}
+
+test "the cards say all that the model does, and nothing else" (
+  stretches: [Stretch; 6],
+  stretch_count: u8,
+  has_one_pleat: Bool,
+  is_exact: Bool,
+) {
+  model = model_of(
+    stretches[stretch_count % 7..],
+    if has_one_pleat { 1 } else { 2 },
+    if is_exact { 0 } else { 2 },
+  )
+
+  practice = log_file.parse(model.log())
+  settled = settling.find(practice.measures)
+  expect quoted(cards.opening(practice)) == model.opening()
+  expect cards.at_turning_points(practice, settled).map(card => quoted(card))
+    == List.filled_by(model.dates.size, at => model.card(at, settled))
+  expect quoted(cards.closing(practice, settled)) == model.closing(settled)
+}
