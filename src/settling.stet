@@ -4,6 +4,9 @@ import ./practice { Amount, Measure, Target }
 const sessions_to_settle = 5
 const readings_to_compare = 10
 
+// The spec functions here are README.md's rule. They use none of the code's functions or constants,
+// so that a slip in the code can't change the rule too.
+
 // From the session `since` to the end of the log, each reading is there, is outside the example's
 // margin, and is within one margin of each of the others.
 spec fn stays_apart(target: Target, readings: [Amount?], since: Int) -> Bool {
@@ -16,10 +19,50 @@ spec fn stays_apart(target: Target, readings: [Amount?], since: Int) -> Bool {
   }
 }
 
+// The closing run is the longest that stays apart.
+spec fn closing_run_start(target: Target, readings: [Amount?]) -> Int {
+  claim 0 <= result <= readings.size
+
+  range_list(0, readings.size).find_where(since => stays_apart(target, readings, since))
+    else readings.size
+}
+
+// Of the pairs that the first `count` values make with later ones, how many more rise than fall.
+spec fn net_rises(values: [Amount], count: Int) -> Int {
+  if count <= 0 or count > values.size { return 0 }
+
+  (earlier, later) = (values[count - 1], values[count..])
+  net_rises(values, count - 1)
+    + later.count(value => value > earlier)
+    - later.count(value => value < earlier)
+}
+
+// n values make n * (n - 1) / 2 pairs, and the rises and falls differ by at least half of that.
+spec fn has_trend(values: [Amount]) -> Bool {
+  4 * net_rises(values, values.size).abs() >= values.size * (values.size - 1)
+}
+
+// The session is at least the run's fifth, and the run's last ten readings up to it have no trend.
+spec fn rests(readings: [Amount?], run_start: Int, session: Int) -> Bool {
+  0 <= run_start
+    and run_start + 4 <= session < readings.size
+    and not has_trend(
+      readings[max(run_start, session - 9)..session + 1].filter_map(reading => reading)
+    )
+}
+
+// The measure is at rest in this session and in every later one. Nothing else may be called steady.
+pub spec fn is_steady(measure: Measure, session: Int) -> Bool {
+  start = closing_run_start(measure.target, measure.readings)
+  0 <= session < measure.readings.size
+    and every later in session..measure.readings.size { rests(measure.readings, start, later) }
+}
+
 // Returns the first session from which the readings stay apart.
 fn start_of_last_plateau(target: Target, readings: [Amount?]) -> Size {
   claim stays_apart(target, readings, result)
   claim result == 0 or not stays_apart(target, readings, result - 1)
+  claim result == closing_run_start(target, readings)
 
   some(some(last)) = readings.last() else return readings.size
   var low = last, high = last
@@ -27,6 +70,9 @@ fn start_of_last_plateau(target: Target, readings: [Amount?]) -> Size {
     invariant every i in at..readings.size {
       readings[i] is some(value) and low <= value <= high and target.standing(value) == :missed
     }
+
+    invariant any i in min(at, readings.size - 1)..readings.size { readings[i] == low }
+    invariant any i in min(at, readings.size - 1)..readings.size { readings[i] == high }
 
     value = readings[at] else return at + 1
     low = min(low, value)
@@ -42,6 +88,8 @@ fn start_of_last_plateau(target: Target, readings: [Amount?]) -> Size {
 // Compares each value with every later one. They're still moving if the pairs that rise and those
 // that fall differ by at least half of all the pairs, equal ones included.
 fn is_moving(values: [Amount]) -> Bool {
+  claim result == has_trend(values)
+
   // An unbroken climb or fall is never taken for rest, and a level line always is.
   spec climbs = every j in 0..values.size {
     every i in 0..j { values[i] < values[j] }
@@ -57,6 +105,8 @@ fn is_moving(values: [Amount]) -> Bool {
 
   var pairs = 0, rises = 0, falls = 0
   for at, earlier in values {
+    invariant rises - falls == net_rises(values, at)
+    invariant 2 * pairs == at * (2 * values.size - at - 1)
     invariant if climbs { rises == pairs and falls == 0 }
     invariant if sinks { falls == pairs and rises == 0 }
     invariant if is_level { rises == 0 and falls == 0 }
@@ -74,17 +124,11 @@ fn is_moving(values: [Amount]) -> Bool {
 // A session of the plateau is judged from its fifth on, by the plateau's last ten readings so far.
 fn is_at_rest(readings: [Amount?], plateau_start: Size, session: Size) -> Bool {
   require session < readings.size
+  claim result == rests(readings, plateau_start, session)
 
   if session + 1 - plateau_start < sessions_to_settle { return false }
   recent = readings[plateau_start..session + 1].last_items(readings_to_compare)
   not is_moving(recent.filter_map(reading => reading))
-}
-
-// The measure is at rest in this session and in every later one. Nothing else may be called steady.
-pub spec fn is_steady(measure: Measure, session: Int) -> Bool {
-  start = start_of_last_plateau(measure.target, measure.readings)
-  0 <= session < measure.readings.size
-    and every later in session..measure.readings.size { is_at_rest(measure.readings, start, later) }
 }
 
 // If a measure is at rest in the last session, returns the session that its cards count from.
@@ -103,9 +147,7 @@ fn settled_since(measure: Measure) -> Size? {
   plateau_start = start_of_last_plateau(measure.target, readings)
   var rest_start = readings.size
   while rest_start > 0 and is_at_rest(readings, plateau_start, rest_start - 1) {
-    invariant every session in rest_start..readings.size {
-      is_at_rest(readings, plateau_start, session)
-    }
+    invariant every session in rest_start..readings.size { rests(readings, plateau_start, session) }
 
     rest_start -= 1
   }
