@@ -68,7 +68,8 @@ fn turn_statement(practice: Practice, measure: Measure, turn: Streak) -> Stateme
 
 // Returns, for each session, what the card before its frame says. Most have no card.
 pub fn at_turning_points(practice: Practice, settled: [Settled]) -> List<List<Statement>> {
-  proved require settling.have_settled(practice.measures, settled)
+  proved require settling.is_ranking(practice.measures, settled)
+  claim result.size == practice.sessions.size
 
   sessions = practice.sessions
   var cards = List.filled(sessions.size, List<Statement>())
@@ -124,7 +125,7 @@ fn settled_evidence(practice: Practice, settled: Settled) -> Text {
 }
 
 pub fn closing(practice: Practice, settled: [Settled]) -> List<Statement> {
-  proved require settling.have_settled(practice.measures, settled)
+  proved require settling.is_ranking(practice.measures, settled)
 
   first = settled.first() else return [last_session_statement(practice)]
   own = Statement {

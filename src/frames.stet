@@ -80,6 +80,11 @@ pub fn Stage.session_frame(self, practice: Practice, at: Size, warm: Size?) -> L
     pleat < practice.measures.size and settling.is_steady(practice.measures[pleat], at)
   }
 
+  // It's the right pleat, and it's only none if no pleat should be warm.
+  proved require every pleat in 0..practice.measures.size {
+    (warm == pleat) == settling.is_warm(practice.measures, pleat, at)
+  }
+
   session = practice.sessions[at]
   measures = practice.measures
   pleats = List.filled_by(measures.size, column => Pleat {

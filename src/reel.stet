@@ -11,18 +11,29 @@ fn warm_pleat(settled: [Settled], session: Size) -> Size? {
     settled.size > 0 and pleat == settled[0].measure and session >= settled[0].since + 4
   }
 
+  claim (result is none) == (settled.is_empty() or session < settled[0].since + 4)
+
   first = try settled.first()
   if session >= first.steady_at() { first.measure } else { none }
 }
 
 // Passes each frame and each card to `show` as it's made.
 pub fn play(practice: Practice, show: fn([Line])) {
+  // Each session gets one frame, in the log's order.
+  claim before Stage.session_frame(at: session) {
+    session == Stage.session_frame.calls.size
+  } except [show]
+
+  claim Stage.session_frame.calls.size == practice.sessions.size except [show]
+
   stage = Stage(practice)
   settled = settling.find(practice.measures)
   var film = copy stage.film
   show(film.next_frame(stage.card(cards.opening(practice))))
   show(film.next_frame(stage.example_frame(practice)))
   for at, statements in cards.at_turning_points(practice, settled) {
+    invariant Stage.session_frame.calls.size == at
+
     if not statements.is_empty() { show(film.next_frame(stage.card(statements))) }
     show(film.next_frame(stage.session_frame(practice, at, warm_pleat(settled, at))))
   }

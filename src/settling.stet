@@ -53,9 +53,35 @@ spec fn rests(readings: [Amount?], run_start: Int, session: Int) -> Bool {
 
 // The measure is at rest in this session and in every later one. Nothing else may be called steady.
 pub spec fn is_steady(measure: Measure, session: Int) -> Bool {
+  opaque
   start = closing_run_start(measure.target, measure.readings)
   0 <= session < measure.readings.size
     and every later in session..measure.readings.size { rests(measure.readings, start, later) }
+}
+
+// The first session in which the measure is steady, if it has settled.
+pub spec fn steady_from(measure: Measure) -> Int? {
+  opaque
+
+  claim every session in 0..measure.readings.size {
+    is_steady(measure, session) == (result is some(first) and first <= session)
+  }
+
+  claim if result is some(first) { 0 <= first < measure.readings.size }
+
+  range_list(0, measure.readings.size).find_where(session => is_steady(measure, session))
+}
+
+// The pleat is steady by this session, no other was steady sooner, and none to its left as soon.
+pub spec fn is_warm(measures: [Measure], pleat: Int, session: Int) -> Bool {
+  0 <= pleat < measures.size
+    and steady_from(measures[pleat]) is some(first)
+    and first <= session
+    and every other, measure in measures {
+      if steady_from(measure) is some(rival) {
+        first < rival or (first == rival and pleat <= other)
+      }
+    }
 }
 
 // Returns the first session from which the readings stay apart.
@@ -143,6 +169,12 @@ fn settled_since(measure: Measure) -> Size? {
     is_steady(measure, session) == (result is some(since) and session >= since + 4)
   }
 
+  claim if result is some(since) {
+    steady_from(measure) == since + 4
+  } else {
+    steady_from(measure) is none
+  }
+
   readings = measure.readings
   plateau_start = start_of_last_plateau(measure.target, readings)
   var rest_start = readings.size
@@ -161,11 +193,23 @@ pub data Settled { measure: Size, since: Size }
 // The first session of the final rest, which is the fifth that the cards count.
 pub fn Settled.steady_at(self) -> Size { @since + sessions_to_settle - 1 }
 
-// Each of these is steady from the session that it says.
-pub spec fn have_settled(measures: [Measure], settled: [Settled]) -> Bool {
-  every one in settled {
-    one.measure < measures.size and is_steady(measures[one.measure], one.since + 4)
-  }
+// These are all of the measures that have settled, each with its first steady session. They're in
+// order of that session, and then from left to right.
+pub spec fn is_ranking(measures: [Measure], settled: [Settled]) -> Bool {
+  (every one in settled {
+    one.measure < measures.size and steady_from(measures[one.measure]) == one.since + 4
+  })
+    and (every at, measure in measures {
+      if steady_from(measure) is not none {
+        any one in settled { one.measure == at }
+      }
+    })
+    and every j, later in settled {
+      every earlier in settled[..j] {
+        earlier.since < later.since
+          or (earlier.since == later.since and earlier.measure < later.measure)
+      }
+    }
 }
 
 // Returns the measures that have settled, with the one that did so first at the front.
@@ -174,7 +218,7 @@ pub fn find(measures: [Measure]) -> List<Settled> {
     settled.measure < measures.size and settled_since(measures[settled.measure]) == settled.since
   }
 
-  claim have_settled(measures, result)
+  claim is_ranking(measures, result)
 
   // No measure that has settled is left out.
   claim every at, measure in measures {
@@ -185,6 +229,20 @@ pub fn find(measures: [Measure]) -> List<Settled> {
 
   var found = List<Settled>()
   for at, measure in measures {
+    invariant every one in found {
+      one.measure < at and steady_from(measures[one.measure]) == one.since + 4
+    }
+
+    invariant every j in 0..found.size {
+      every i in 0..j { found[i].measure < found[j].measure }
+    }
+
+    invariant every done in 0..at {
+      if steady_from(measures[done]) is not none {
+        any one in found { one.measure == done }
+      }
+    }
+
     if settled_since(measure) is some(since) { found.push(Settled { measure: at, since }) }
   }
 
