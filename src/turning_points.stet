@@ -12,6 +12,7 @@ fn streak_at(standings: [Standing], start: Size) -> Streak {
   require start < standings.size
   claim result.start == start and start < result.end <= standings.size
   claim every at in start..result.end { standings[at] == result.standing }
+  claim result.end == standings.size or standings[result.end] != result.standing
 
   var end = start + 1
   while end < standings.size and standings[end] == standings[start] { end += 1 }
@@ -29,16 +30,91 @@ spec fn is_turn(standings: [Standing], streak: Streak) -> Bool {
     }
 }
 
+// The three sessions just before `end` all have this standing.
+spec fn are_three(standings: [Standing], end: Int, standing: Standing) -> Bool {
+  3 <= end <= standings.size
+    and standings[end - 3] == standing
+    and standings[end - 2] == standing
+    and standings[end - 1] == standing
+}
+
+// Before the session `end`, there were three matches in a row, and no three misses in a row since.
+spec fn holds_match(standings: [Standing], end: Int) -> Bool {
+  if end <= 0 or are_three(standings, end, :missed) { return false }
+  are_three(standings, end, :matched) or holds_match(standings, end - 1)
+}
+
+// README.md's rule for the sessions in which a measure comes to match, or drifts.
+pub spec fn turns_at(standings: [Standing], start: Int) -> Bool {
+  0 < start < standings.size
+    and standings[start - 1] != standings[start]
+    and if holds_match(standings, start) {
+      are_three(standings, start + 3, :missed)
+    } else {
+      are_three(standings, start + 3, :matched) and standings[..start].has(:missed)
+    }
+}
+
+// The streak begins at a turn, and is all of the sessions in a row that have its standing.
+pub spec fn is_whole_turn(standings: [Standing], streak: Streak) -> Bool {
+  is_turn(standings, streak)
+    and turns_at(standings, streak.start)
+    and (streak.end == standings.size or standings[streak.end] != streak.standing)
+}
+
+// Only a streak of three or more changes whether the match is held.
+proof fn held_through(standings: [Standing], start: Int, end: Int, standing: Standing) {
+  require 0 <= start <= end <= standings.size
+  require start == 0 or standings[start - 1] != standing
+  require every at in start..end { standings[at] == standing }
+  decreases end - start
+  claim holds_match(standings, end)
+    == if end - start >= 3 and standing != :unmeasured {
+      standing == :matched
+    } else {
+      holds_match(standings, start)
+    }
+
+  if start < end { held_through(standings, start, end - 1, standing) }
+}
+
 // Returns the streaks in which a measure came to match, or lost a match that it had held.
 pub fn turns(standings: [Standing]) -> List<Streak> {
-  claim every turn in result { is_turn(standings, turn) }
+  claim every turn in result { is_whole_turn(standings, turn) }
+
+  // No turn is overlooked, or found twice.
+  claim every start in 0..standings.size {
+    if turns_at(standings, start) {
+      any turn in result { turn.start == start }
+    }
+  }
+
+  claim every j in 0..result.size {
+    every i in 0..j { result[i].start < result[j].start }
+  }
 
   var found = List<Streak>(), at: Size = 0, has_missed = false, is_held = false
   while at < standings.size {
-    invariant if has_missed { standings[..at].has(:missed) }
+    invariant at <= standings.size
+    invariant has_missed == standings[..at].has(:missed)
+    invariant is_held == holds_match(standings, at)
+    invariant at == 0 or at == standings.size or standings[at - 1] != standings[at]
+    invariant every turn in found { turn.start < at and is_whole_turn(standings, turn) }
+    invariant every start in 0..at {
+      if turns_at(standings, start) {
+        any turn in found { turn.start == start }
+      }
+    }
+
+    invariant every j in 0..found.size {
+      every i in 0..j { found[i].start < found[j].start }
+    }
+
     invariant if is_held { standings[..at].has(:matched) }
 
     streak = streak_at(standings, at)
+    proof held_through(standings, at, streak.end, streak.standing)
+    prove every start in at + 1..streak.end { not turns_at(standings, start) }
     is_long = streak.end - streak.start >= sessions_to_turn
     if streak.standing == :matched and is_long {
       if has_missed and not is_held { found.push(streak) }
@@ -58,14 +134,23 @@ pub fn turns(standings: [Standing]) -> List<Streak> {
   found
 }
 
+spec fn all_match(practice: Practice, at: Int) -> Bool {
+  0 <= at < practice.sessions.size and every measure in practice.measures {
+    measure.readings[at] is some(value)
+      and (value.units - measure.target.example.units).abs() <= measure.target.margin.units
+  }
+}
+
+pub spec fn is_first_full_match(practice: Practice, at: Int) -> Bool {
+  all_match(practice, at) and every earlier in 0..at { not all_match(practice, earlier) }
+}
+
 // Returns the first session in which every measure matched.
 pub fn first_full_match(practice: Practice) -> Size? {
   claim if result is some(at) {
-    at < practice.sessions.size
-      and (every measure in practice.measures { measure.standing(at) == :matched })
-      and every earlier in 0..at {
-        any measure in practice.measures { measure.standing(earlier) != :matched }
-      }
+    is_first_full_match(practice, at)
+  } else {
+    every at in 0..practice.sessions.size { not all_match(practice, at) }
   }
 
   for at in 0..practice.sessions.size {
