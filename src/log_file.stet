@@ -3,7 +3,7 @@ import csv
 import printf
 import time
 import unicode
-import ./practice { Amount, Credits, Measure, Number, Practice, Session, Target }
+import ./practice { Amount, Credits, Measure, Number, Practice, Session, Target, are_in_order }
 
 // `line` is none if the mistake is that something is missing from the whole log.
 pub data Mistake { line: Size?, message: Text }
@@ -104,8 +104,22 @@ type DatedRow { date: time.Date, row: Row }
 type Body { example: Row, margin: Row?, card: Row?, sessions: List<DatedRow> }
 
 fn read_body(take rows: List<Row>, header: Header) -> Body {
+  claim if succeeds {
+    every j in 0..result.sessions.size {
+      every i in 0..j { result.sessions[i].date <= result.sessions[j].date }
+    }
+  }
+
+  // Each row that begins with a date is a session, and nothing else is.
+  claim if succeeds {
+    result.sessions.size == (old rows).count(row => row.key() is not "example" | "margin" | "card")
+  }
+
   var named = Map<Text, Row>(), sessions = List<DatedRow>()
-  for row in take rows {
+  for at, row in take rows {
+    invariant sessions.size
+      == (old rows)[..at].count(done => done.key() is not "example" | "margin" | "card")
+
     key = row.key()
     row.check_width(header.width)
     if key is "example" | "margin" | "card" {
@@ -199,6 +213,8 @@ fn read_rows(text: Str) -> List<Row> {
 }
 
 pub fn parse(bytes: [u8]) -> Practice {
+  claim if succeeds { are_in_order(result.sessions) }
+
   text = bytes.utf8() else fail Mistake {
     line: bytes.split('\n').list().find_where(line => line.utf8() is none).map(at => at + 1),
     message: "the log isn't UTF-8 text",

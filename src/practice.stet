@@ -28,7 +28,13 @@ pub data Credits {
   yours: Text = "yours",         // As in "This part was his."
 }
 
-// The sessions are in order of date.
+pub spec fn are_in_order(sessions: [Session]) -> Bool {
+  every j in 0..sessions.size {
+    every i in 0..j { sessions[i].date <= sessions[j].date }
+  }
+}
+
+// The sessions are in order of date, which parse proves and the cards rely on.
 pub data Practice { credits: Credits, sessions: List<Session>, measures: List<Measure> }
   where not measures.is_empty(),
     every measure in measures { measure.readings.size == sessions.size }
