@@ -1,6 +1,7 @@
 // Words the title cards. Each statement comes with the numbers that it rests on.
 import time
-import ./practice { Measure, Practice, Session, date_text, number_text }
+import ./facts { Spread }
+import ./practice { Measure, Practice, Session, are_in_order, date_text, number_text }
 import ./settling { Settled }
 import ./turning_points { Streak }
 
@@ -32,18 +33,12 @@ fn day_text(sessions: [Session], at: Size) -> Text {
   "{sessions[at].date.day} {month_text(sessions, at)}"
 }
 
-// "In March" speaks for the whole month, so the streak has to cover all of that month's sessions.
-fn when(sessions: [Session], streak: Streak) -> Text {
-  month = sessions[streak.start].date.year_month()
-  neighbors = [sessions.get(streak.start - 1), sessions.get(streak.end)]
-  if neighbors.any(session => session?.date.year_month() == month) {
-    "On {day_text(sessions, streak.start)}"
-  } else {
-    "In {month_text(sessions, streak.start)}"
-  }
-}
-
-fn turn_statement(practice: Practice, measure: Measure, turn: Streak) -> Statement {
+fn turn_statement(
+  practice: Practice,
+  measure: Measure,
+  turn: Streak,
+  covers_month: Bool,
+) -> Statement {
   theirs = practice.credits.theirs
   margin = measure.with_unit(measure.target.margin)
   is_exact = measure.target.margin == 0
@@ -59,9 +54,15 @@ fn turn_statement(practice: Practice, measure: Measure, turn: Streak) -> Stateme
     )
   }
 
+  when = if covers_month {
+    "In {month_text(practice.sessions, turn.start)}"
+  } else {
+    "On {day_text(practice.sessions, turn.start)}"
+  }
+
   stop = if [".", "!", "?"].any(mark => event.ends_with(mark)) { "" } else { "." }
   Statement {
-    words: "{when(practice.sessions, turn)}, {event}{stop}",
+    words: "{when}, {event}{stop}",
     evidence: "{measure.name}: {distance} {theirs}, {turn.end - turn.start} sessions in a row",
   }
 }
@@ -69,6 +70,7 @@ fn turn_statement(practice: Practice, measure: Measure, turn: Streak) -> Stateme
 // Returns, for each session, what the card before its frame says. Most have no card.
 pub fn at_turning_points(practice: Practice, settled: [Settled]) -> List<List<Statement>> {
   proved require settling.is_ranking(practice.measures, settled)
+  proved require are_in_order(practice.sessions)
   claim result.size == practice.sessions.size
 
   sessions = practice.sessions
@@ -80,7 +82,9 @@ pub fn at_turning_points(practice: Practice, settled: [Settled]) -> List<List<St
   for measure in practice.measures {
     standings = measure.readings.map(reading => measure.target.standing(reading))
     for turn in turning_points.turns(standings) {
-      cards[turn.start].push(turn_statement(practice, measure, turn))
+      cards[turn.start].push(
+        turn_statement(practice, measure, turn, facts.covers_month(sessions, turn))
+      )
     }
   }
 
@@ -95,33 +99,32 @@ pub fn at_turning_points(practice: Practice, settled: [Settled]) -> List<List<St
   if settled.first() is some(first) {
     at = first.steady_at()
     measure = practice.measures[first.measure]
+    spread = facts.spread_until(practice.measures, first, at + 1)
     cards[at].push(Statement {
       words: "By {day_text(sessions, at)}, the {measure.name} had found its own place.",
-      evidence: "{range_text(measure, first.since, at + 1)}, {at + 1 - first.since} sessions in a row",
+      evidence: "{range_text(measure, spread)}, {spread.count} sessions in a row",
     })
   }
 
   cards
 }
 
-// Gives the lowest and the highest reading of a stretch in which a measure was settled.
-fn range_text(measure: Measure, start: Size, end: Size) -> Text {
-  values = measure.readings[start..end].filter_map(reading => reading)
-  (some(low), some(high)) =
-    (values.min(), values.max()) else panic("a settled measure has readings")
-  if low == high {
-    measure.with_unit(low)
+fn range_text(measure: Measure, spread: Spread) -> Text {
+  if spread.low == spread.high {
+    measure.with_unit(spread.low)
   } else {
-    "{number_text(low)} to {measure.with_unit(high)}"
+    "{number_text(spread.low)} to {measure.with_unit(spread.high)}"
   }
 }
 
 fn settled_evidence(practice: Practice, settled: Settled) -> Text {
+  proved require settling.has_settled(practice.measures, settled)
+
   measure = practice.measures[settled.measure]
-  range = range_text(measure, settled.since, practice.sessions.size)
-  count = practice.sessions.size - settled.since
+  spread = facts.spread_until(practice.measures, settled, practice.sessions.size)
+  range = range_text(measure, spread)
   example = measure.with_unit(measure.target.example)
-  "{measure.name}: {range} for the last {count} sessions, where {practice.credits.theirs} was {example}"
+  "{measure.name}: {range} for the last {spread.count} sessions, where {practice.credits.theirs} was {example}"
 }
 
 pub fn closing(practice: Practice, settled: [Settled]) -> List<Statement> {

@@ -2,7 +2,7 @@
 import ./cards
 import ./frames { Stage }
 import ./ink { Line }
-import ./practice { Practice }
+import ./practice { Practice, are_in_order }
 import ./settling { Settled }
 
 // Only the pleat that settled first is warm, and only once it has shown itself to be steady.
@@ -19,6 +19,8 @@ fn warm_pleat(settled: [Settled], session: Size) -> Size? {
 
 // Passes each frame and each card to `show` as it's made.
 pub fn play(practice: Practice, show: fn([Line])) {
+  proved require are_in_order(practice.sessions)
+
   // Each session gets one frame, in the log's order.
   claim before Stage.session_frame(at: session) {
     session == Stage.session_frame.calls.size

@@ -193,12 +193,17 @@ pub data Settled { measure: Size, since: Size }
 // The first session of the final rest, which is the fifth that the cards count.
 pub fn Settled.steady_at(self) -> Size { @since + sessions_to_settle - 1 }
 
+// The measure is first steady four sessions after `since`, and stays apart from `since` on.
+pub spec fn has_settled(measures: [Measure], one: Settled) -> Bool {
+  one.measure < measures.size
+    and steady_from(measures[one.measure]) == one.since + 4
+    and stays_apart(measures[one.measure].target, measures[one.measure].readings, one.since)
+}
+
 // These are all of the measures that have settled, each with its first steady session. They're in
 // order of that session, and then from left to right.
 pub spec fn is_ranking(measures: [Measure], settled: [Settled]) -> Bool {
-  (every one in settled {
-    one.measure < measures.size and steady_from(measures[one.measure]) == one.since + 4
-  })
+  (every one in settled { has_settled(measures, one) })
     and (every at, measure in measures {
       if steady_from(measure) is not none {
         any one in settled { one.measure == at }
@@ -229,9 +234,7 @@ pub fn find(measures: [Measure]) -> List<Settled> {
 
   var found = List<Settled>()
   for at, measure in measures {
-    invariant every one in found {
-      one.measure < at and steady_from(measures[one.measure]) == one.since + 4
-    }
+    invariant every one in found { one.measure < at and has_settled(measures, one) }
 
     invariant every j in 0..found.size {
       every i in 0..j { found[i].measure < found[j].measure }
