@@ -1,6 +1,6 @@
 // Words the title cards. Each statement comes with the numbers that it rests on.
 import time
-import ./facts { Spread }
+import ./facts { Fact, Spread }
 import ./practice { Measure, Practice, Session, are_in_order, date_text, number_text }
 import ./settling { Settled }
 import ./turning_points { Streak }
@@ -37,7 +37,7 @@ fn turn_statement(
   practice: Practice,
   measure: Measure,
   turn: Streak,
-  covers_month: Bool,
+  is_whole_month: Bool,
 ) -> Statement {
   theirs = practice.credits.theirs
   margin = measure.with_unit(measure.target.margin)
@@ -54,7 +54,7 @@ fn turn_statement(
     )
   }
 
-  when = if covers_month {
+  when = if is_whole_month {
     "In {month_text(practice.sessions, turn.start)}"
   } else {
     "On {day_text(practice.sessions, turn.start)}"
@@ -67,44 +67,34 @@ fn turn_statement(
   }
 }
 
+fn statement_of(practice: Practice, fact: Fact) -> Statement {
+  day = day_text(practice.sessions, fact.at)
+  match fact.event {
+    :quiet(days) => Statement { words: "The log was quiet for {days} days." }
+    :turn(measure, streak, is_whole_month) =>
+      turn_statement(practice, practice.measures[measure], streak, is_whole_month)
+    :full_match => Statement {
+      words: "On {day}, every pleat matched {practice.credits.theirs}.",
+      evidence: "for the first time in this log",
+    }
+    :own_place(spread) => {
+      measure = practice.measures[spread.measure]
+      Statement {
+        words: "By {day}, the {measure.name} had found its own place.",
+        evidence: "{range_text(measure, spread)}, {spread.count} sessions in a row",
+      }
+    }
+  }
+}
+
 // Returns, for each session, what the card before its frame says. Most have no card.
 pub fn at_turning_points(practice: Practice, settled: [Settled]) -> List<List<Statement>> {
   proved require settling.is_ranking(practice.measures, settled)
   proved require are_in_order(practice.sessions)
   claim result.size == practice.sessions.size
 
-  sessions = practice.sessions
-  var cards = List.filled(sessions.size, List<Statement>())
-  for pause in turning_points.pauses(sessions) {
-    cards[pause.ends_at].push(Statement { words: "The log was quiet for {pause.days} days." })
-  }
-
-  for measure in practice.measures {
-    standings = measure.readings.map(reading => measure.target.standing(reading))
-    for turn in turning_points.turns(standings) {
-      cards[turn.start].push(
-        turn_statement(practice, measure, turn, facts.covers_month(sessions, turn))
-      )
-    }
-  }
-
-  // With one pleat, this would only be a card for one good day.
-  if practice.measures.size > 1 and turning_points.first_full_match(practice) is some(at) {
-    cards[at].push(Statement {
-      words: "On {day_text(sessions, at)}, every pleat matched {practice.credits.theirs}.",
-      evidence: "for the first time in this log",
-    })
-  }
-
-  if settled.first() is some(first) {
-    at = first.steady_at()
-    measure = practice.measures[first.measure]
-    spread = facts.spread_until(practice.measures, first, at + 1)
-    cards[at].push(Statement {
-      words: "By {day_text(sessions, at)}, the {measure.name} had found its own place.",
-      evidence: "{range_text(measure, spread)}, {spread.count} sessions in a row",
-    })
-  }
+  var cards = List.filled(practice.sessions.size, List<Statement>())
+  for fact in facts.find(practice, settled) { cards[fact.at].push(statement_of(practice, fact)) }
 
   cards
 }

@@ -164,7 +164,7 @@ pub fn first_full_match(practice: Practice) -> Size? {
 pub data Pause { ends_at: Size, days: Int }
 
 // The days since the session before, or 0 if there's none.
-spec fn gap_before(sessions: [Session], at: Int) -> Int {
+pub spec fn gap_before(sessions: [Session], at: Int) -> Int {
   if 0 < at < sessions.size {
     sessions[at].date.day_number() - sessions[at - 1].date.day_number()
   } else {
