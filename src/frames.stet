@@ -33,7 +33,15 @@ fn columns_needed(measure: Measure, scale: Scale) -> Int {
   widest + 1
 }
 
+// Each pleat has the scale that its whole column of the log gives it.
+pub spec fn Stage.is_for(self, practice: Practice) -> Bool {
+  @scales.size == practice.measures.size
+    and every at, measure in practice.measures { @scales[at] == scale.for_measure(measure) }
+}
+
 pub fn Stage.new(practice: Practice) -> Stage {
+  claim result.is_for(practice)
+
   scales = practice.measures.map(measure => scale.for_measure(measure))
   var pleat_columns = max(min_pleat_columns, min_dumpling_columns / scales.size)
   for at, measure in practice.measures {
@@ -84,6 +92,22 @@ pub fn Stage.session_frame(self, practice: Practice, at: Size, warm: Size?) -> L
   proved require every pleat in 0..practice.measures.size {
     (warm == pleat) == settling.is_warm(practice.measures, pleat, at)
   }
+
+  // Each pleat is drawn at its own reading's height, and only the warm one in the warm ink.
+  proved require @is_for(practice)
+  claim before dumpling.draw(_, drawn, belly_ink) {
+    belly_ink != :warm and drawn.size == practice.measures.size and every column, pleat in drawn {
+      measure = practice.measures[column]
+      (pleat.ink == :warm) == (warm == column)
+        and if measure.readings[at] is some(reading) {
+          pleat.rise == scale.for_measure(measure).rise(reading)
+        } else {
+          pleat.rise is none
+        }
+    }
+  }
+
+  claim dumpling.draw.calls.size == 1
 
   session = practice.sessions[at]
   measures = practice.measures
