@@ -85,6 +85,12 @@ test "with a margin of 0, a match is the same as the example, and a drift is dif
   ]
 }
 
+test "a log's own words get one full stop, and a percent sign no space" {
+  (words, stop) = each(("it held", "."), ("it held.", ""), ("it held!", ""), ("did it hold?", ""))
+  expect said("date,a (%)\nexample,0\nmargin,1\ncard,{words}\n" + daily([2, 0, 0, 0]))
+    == ["2: On 2 March, {words}{stop} [a: within 1% of the example, 3 sessions in a row]"]
+}
+
 test "each card for a settled pleat gives the range of just the sessions that it counts" {
   log = "date,tempo\nexample,120\n" + daily([90, 101, 102, 101, 102, 101, 104, 99, 101])
   expect said(log)

@@ -51,3 +51,43 @@ test "the outline is in the same place in every picture" (rises: [Rise?; 3]) {
     if not [0, 1, 2].any(at => shape.tip(at) == x) { expect has_dot(picture, x, shape.outline(x)) }
   }
 }
+
+test "all of the outline is silver, unless it shares a character with the warm pleat" (
+  rises: [Rise?; 3],
+) {
+  shape = Shape { pleat_count: 3, pleat_columns: 16 }
+  pleats =
+    List.filled_by(3, at => Pleat { rise: rises[at], ink: if at == 1 { :warm } else { :sepia } })
+  inks = draw(shape, pleats, :sepia)
+    .reversed()
+    .map(line => line.runs.flat_map(run => List.filled(run.text.char_count(), run.ink)))
+
+  for x in 0..shape.width() {
+    if [0, 1, 2].any(at => shape.tip(at) == x) { continue }
+    ink = inks[shape.outline(x) / 4][x / 2]
+    expect ink == :silver or (ink == :warm and shape.tip(0) < x < shape.tip(2))
+  }
+}
+
+// The dots that are missing between two pleats, this far below the lower one's top. Each is given
+// as its distance to the right of their seam.
+fn crease_between(left: Rise, right: Rise, depth: Int) -> List<Int> {
+  shape = Shape { pleat_count: 2, pleat_columns: 24 }
+  picture =
+    draw(shape, [Pleat { rise: left, ink: :sepia }, Pleat { rise: right, ink: :sepia }], :sepia)
+  y = crown + min(left, right) - depth
+  List.filled_by(21, at => at - 10).filter(x => not has_dot(picture, shape.seam(1) + x, y))
+}
+
+test "a dumpling gapes more the further it is from the outline" {
+  sign = each(-1, 1)
+  widths = [0, 6, 12].map(miss => crease_between(sign * miss, sign * miss, 8).size)
+  expect 0 < widths[0] <= widths[1] <= widths[2] and widths[0] < widths[2]
+}
+
+test "a crease leans toward the lower side, and further for a wider miss" {
+  feet = [(0, -12), (0, -6), (0, 0), (-6, 0), (-12, 0)].map(
+    ((left, right)) => crease_between(left, right, 12)[0]
+  )
+  expect feet[0] < feet[1] < feet[2] < feet[3] < feet[4]
+}

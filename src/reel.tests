@@ -57,6 +57,19 @@ test "the example's frame gives its values, margins and scales" {
     )
 }
 
+test "the example is all silver, under a heading and a key" {
+  for line in frames_of(scales_log)[1] {
+    expect line.runs.all(run => run.ink is :silver | :paper | :shadow)
+    expect line.runs.all(run => run.ink == :silver or not run.text.contains("⣿"))
+  }
+}
+
+test "grain keeps away from the words, where it could pass for a decimal point" {
+  for frame in session_frames("date,a,note\nexample,0\n" + "2026-01-01,0,x\n".repeat(60)) {
+    expect frame.any(line => line.plain().contains("  “x”  "))
+  }
+}
+
 // Counts the dots from the picture's floor to its highest dot above the middle of a one-letter
 // label.
 fn height_above(frame: [Line], label: Char) -> Int {

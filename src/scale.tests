@@ -15,6 +15,12 @@ test "misses within the margin aren't magnified" {
   expect scale_for(30, 1, [30.1, 29.9]).rise(30.1) == 0
 }
 
+test "a row is two margins, rounded up to one digit, unless a miss needs more" {
+  margins: List<Amount> = [1, 1.5, 1.6, 0.026, 46]
+  expect margins.map(margin => scale_for(30, margin, [30]).per_row) == [2, 3, 4, 0.06, 100]
+  expect scale_for(30, 1, [36]).per_row == 2 and scale_for(30, 1, [36.000001]).per_row == 3
+}
+
 test "a log with no misses still has a scale" {
   expect scale_for(0, 0, []).per_row == 1
   expect scale_for(0, 0, [0, none]).per_row == 1
