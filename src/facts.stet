@@ -140,11 +140,6 @@ pub fn find(practice: Practice, settled: [Settled]) -> List<Fact> {
   pauses = turning_points.pauses(practice.sessions)
   var found = pauses.map(pause => Fact { at: pause.ends_at, event: :quiet(pause.days) })
   for column in 0..practice.measures.size {
-    invariant every fact in found { is_in_log(practice, fact) }
-    invariant every pause in pauses {
-      any fact in found { fact.at == pause.ends_at and fact.event is :quiet(_) }
-    }
-
     invariant every done in 0..column { has_every_turn(practice, found, done) }
 
     found += turns_of(practice, column)

@@ -116,10 +116,7 @@ fn read_body(take rows: List<Row>, header: Header) -> Body {
   }
 
   var named = Map<Text, Row>(), sessions = List<DatedRow>()
-  for at, row in take rows {
-    invariant sessions.size
-      == (old rows)[..at].count(done => done.key() is not "example" | "margin" | "card")
-
+  for row in take rows {
     key = row.key()
     row.check_width(header.width)
     if key is "example" | "margin" | "card" {

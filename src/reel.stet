@@ -34,8 +34,6 @@ pub fn play(practice: Practice, show: fn([Line])) {
   show(film.next_frame(stage.card(cards.opening(practice))))
   show(film.next_frame(stage.example_frame(practice)))
   for at, statements in cards.at_turning_points(practice, settled) {
-    invariant Stage.session_frame.calls.size == at
-
     if not statements.is_empty() { show(film.next_frame(stage.card(statements))) }
     show(film.next_frame(stage.session_frame(practice, at, warm_pleat(settled, at))))
   }

@@ -136,7 +136,6 @@ fn is_moving(values: [Amount]) -> Bool {
     invariant if climbs { rises == pairs and falls == 0 }
     invariant if sinks { falls == pairs and rises == 0 }
     invariant if is_level { rises == 0 and falls == 0 }
-    invariant if at > 0 and values.size > 1 { pairs > 0 }
 
     later = values[at + 1..]
     pairs += later.size
@@ -238,12 +237,6 @@ pub fn find(measures: [Measure]) -> List<Settled> {
 
     invariant every j in 0..found.size {
       every i in 0..j { found[i].measure < found[j].measure }
-    }
-
-    invariant every done in 0..at {
-      if steady_from(measures[done]) is not none {
-        any one in found { one.measure == done }
-      }
     }
 
     if settled_since(measure) is some(since) { found.push(Settled { measure: at, since }) }

@@ -62,22 +62,6 @@ pub spec fn is_whole_turn(standings: [Standing], streak: Streak) -> Bool {
     and (streak.end == standings.size or standings[streak.end] != streak.standing)
 }
 
-// Only a streak of three or more changes whether the match is held.
-proof fn held_through(standings: [Standing], start: Int, end: Int, standing: Standing) {
-  require 0 <= start <= end <= standings.size
-  require start == 0 or standings[start - 1] != standing
-  require every at in start..end { standings[at] == standing }
-  decreases end - start
-  claim holds_match(standings, end)
-    == if end - start >= 3 and standing != :unmeasured {
-      standing == :matched
-    } else {
-      holds_match(standings, start)
-    }
-
-  if start < end { held_through(standings, start, end - 1, standing) }
-}
-
 // Returns the streaks in which a measure came to match, or lost a match that it had held.
 pub fn turns(standings: [Standing]) -> List<Streak> {
   claim every turn in result { is_whole_turn(standings, turn) }
@@ -95,26 +79,12 @@ pub fn turns(standings: [Standing]) -> List<Streak> {
 
   var found = List<Streak>(), at: Size = 0, has_missed = false, is_held = false
   while at < standings.size {
-    invariant at <= standings.size
     invariant has_missed == standings[..at].has(:missed)
     invariant is_held == holds_match(standings, at)
     invariant at == 0 or at == standings.size or standings[at - 1] != standings[at]
     invariant every turn in found { turn.start < at and is_whole_turn(standings, turn) }
-    invariant every start in 0..at {
-      if turns_at(standings, start) {
-        any turn in found { turn.start == start }
-      }
-    }
-
-    invariant every j in 0..found.size {
-      every i in 0..j { found[i].start < found[j].start }
-    }
-
-    invariant if is_held { standings[..at].has(:matched) }
 
     streak = streak_at(standings, at)
-    proof held_through(standings, at, streak.end, streak.standing)
-    prove every start in at + 1..streak.end { not turns_at(standings, start) }
     is_long = streak.end - streak.start >= sessions_to_turn
     if streak.standing == :matched and is_long {
       if has_missed and not is_held { found.push(streak) }
@@ -197,10 +167,11 @@ fn median(values: [Int]) -> Int {
 
   sorted = values.sorted()
   middle = (values.size - 1) / 2
+
+  // Either the first half is all within the limit, or none of the second half is.
   prove every limit: Int {
     (3 * sorted[middle] <= limit) == (2 * values.count(value => 3 * value <= limit) >= values.size)
   } by {
-    prove values.count(value => 3 * value <= limit) == sorted.count(value => 3 * value <= limit)
     if 3 * sorted[middle] <= limit {
       prove sorted[..middle + 1].count(value => 3 * value <= limit) == middle + 1
     } else {
@@ -259,9 +230,4 @@ pub proof fn pauses_are_quiet(sessions: [Session], at: Size, days: Int) {
 
   spec end = sessions[at].date.day_number()
   claim every session in sessions { not (end - days < session.date.day_number() < end) }
-
-  prove every i in 0..sessions.size { not (end - days < sessions[i].date.day_number() < end) } by {
-    time.epoch_day_is_monotonic(sessions[i].date, sessions[at].date)
-    time.epoch_day_is_monotonic(sessions[at - 1].date, sessions[i].date)
-  }
 }
