@@ -32,9 +32,10 @@ None.
 - A dumpling gapes and leans more the further its pleats are from the outline. That never moves a
   pleat's tip.
 - A gap in the log gets a card if it's at least 21 days, and three times the median gap between days
-  of practice.
-- A measurement that matches from the start gets no card, and a log with one measurement has no card
-  for "every pleat matched".
+  of practice. Of two gaps in the middle, the shorter is the median.
+- A measurement that matches from the start gets no card for that, though it gets one if it drifts. A
+  lapse of one or two sessions doesn't repeat a card.
+- A log with one measurement has no card for "every pleat matched".
 - Cards give the year only if the log covers more than one.
 - If no pleat has settled, the closing card says how many matched in the last session.
 - A log with no sessions yet shows just its cards and the example.

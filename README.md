@@ -84,10 +84,10 @@ Numbers may be negative, and have up to 6 decimal places, within a billion of 0.
 - **Height.** Read a pleat above the middle of its label. Its distance from the outline is in
   proportion to your number's distance from the example, to the nearest dot, at four dots to a row.
   The first frame says what a row stands for in each pleat, and that holds for the whole reel.
-- **Cards** come when a measurement that had missed matches three sessions in a row, when it then
-  misses three in a row, when every pleat first matches, after a long gap in the log, and when the
-  warm pleat settles. A card says "In March" only if all of that month's sessions bear it out, and
-  otherwise it gives the day.
+- **Cards** come when a measurement that had missed matches three sessions in a row, when one that
+  had matched three in a row misses three in a row, when every pleat first matches, after a long gap
+  in the log, and when the warm pleat settles. A card says "In March" only if all of that month's
+  sessions bear it out, and otherwise it gives the day.
 - **The warm color** goes to a pleat that has settled. If several have, only the one that has been
   steady longest is warm, and the closing card names the others.
   1. A pleat's *closing run* is the longest run of sessions to the end of the log with no blanks, all
@@ -104,22 +104,35 @@ Numbers may be negative, and have up to 6 decimal places, within a billion of 0.
   follows a dip, and a level pleat can miss by chance.
 
 ## What's proved, and what's tested
-**Proved,** for every log:
-- The height that's worked out for a reading is the exact one, to the nearest dot. A larger number
-  never gets a lower one, and each is within the three rows that the picture allows.
-- A measurement is only found to have come to match, or to have drifted, if it did so for three or
-  more sessions in a row, after an earlier session in which it did the opposite.
-- The session that's found to be the first in which everything matched is the first.
-- A pleat is only found to have settled if at least its last five readings are there, are within one
-  margin of each other, and are all beyond the margin on the same side of the example.
-- A frame is only given a warm pleat if that pleat is found to be at rest there and in every later
-  session, and the cards are only given pleats that have settled. A pleat that's at rest in the last
-  session is always found to have settled, and to be steady from the start of its final rest.
-- Readings that rise at every step, or fall at every step, are counted as moving, and equal ones as
-  at rest.
+The proofs start from the log as it was read, and stop at the numbers that are handed over to be drawn
+or put into words. They're about runs that finish, and don't rule out a crash.
 
-**Only tested:** reading the log; drawing those heights, on one scale in every frame (the tests read
-the dots back from the printed characters); that no turning point is overlooked; the cards' words,
-dates and counts, and the gaps in the log; picking the ten readings that judge a session, and counting
-the pairs of any that are uneven; that the pleat that has been steady longest gets the warm color; and
-that the color and the words are printed for the pleats that were given, and for nothing else.
+**Proved,** for every log:
+- **Frames.** The sessions are in order of date, and one frame is made for each, in that order.
+- **Heights.** Each pleat is given its own reading's exact height, to the nearest dot, on one scale for
+  the whole reel, and a blank is given none. A larger number never gets a lower height, and each is
+  within the three rows that the picture allows.
+- **The warm pleat.** The pleats that are found to have settled, and the sessions that they're steady
+  from, are exactly those of the three steps above. In each frame, the warm ink is given to the pleat
+  that has been steady longest (the leftmost, in a tie) if it's steady by then, and to no other.
+- A pleat that has settled has at least its last five readings, all beyond the margin on the same side
+  of the example. Readings that rise at every step, or fall at every step, count as moving, and equal
+  ones as at rest.
+- **Turning points.** Each match, drift, first full match, long gap and settling of the warm pleat that
+  calls for a card is found, at the right session, and nothing else is.
+- **Their numbers.** A match or a drift counts all of its sessions in a row, and speaks for a month
+  exactly when it covers all of that month's sessions. A gap has the true number of days, with no
+  session inside it. A settled pleat's range is the lowest and the highest of the readings that it
+  counts, and "found its own place" counts the five that end at its first steady session.
+
+**Only tested:**
+- Reading the log: that each row keeps its own date and numbers, and that mistakes are refused with
+  their line. The frames are compared with the rows of shuffled and damaged logs.
+- Turning heights into dots, and the labels, the key and the example's frame. The tests read the dots
+  back from the printed characters, for many counts and widths of pleat, with decimals and blanks.
+- The cards' words, and that each is printed once, before its session. That includes the opening
+  card's dates, the closing card's counts, and which pleats it names. Every word is compared with a
+  slow model's.
+- That the warm ink reaches the warm pleat's dough and labels, and nothing else, and that it's the only
+  warm color in each of the three palettes. The tests decode the codes that are printed.
+- The rounding of a scale, the gaping and leaning, the grain, and the options and exit codes.

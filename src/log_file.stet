@@ -110,7 +110,7 @@ fn read_body(take rows: List<Row>, header: Header) -> Body {
     }
   }
 
-  // Each row that begins with a date is a session, and nothing else is.
+  // There are as many sessions as rows, apart from the three named ones.
   claim if succeeds {
     result.sessions.size == (old rows).count(row => row.key() is not "example" | "margin" | "card")
   }
