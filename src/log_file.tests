@@ -117,3 +117,19 @@ test "a note's line may begin with example or card" {
   practice = parse("date,a,note\nexample,1\n2026-01-01,1,\"Her\n{word}, again\"")
   expect practice.sessions.map(session => session.note) == ["Her {word}, again"]
 }
+
+test "a comma in a number can't push the numbers into the wrong columns" {
+  (header, row) = each(
+    ("date,words,minutes,note", "2026-01-01,1,200,25"),  // 1,200 words, and no note
+    ("date,words,minutes,note", "2026-01-01,1,200,25,"),
+    ("date,words,minutes,note", "margin,0,5,1"),
+    ("date,words,minutes", "2026-01-01,1,200,"),  // The minutes weren't measured.
+  )
+
+  expect mistake_in("{header}\nexample,1000,30\n{row}").starts_with("3: ")
+}
+
+test "a comma in a card's words can't give them to the next pleat" {
+  expect mistake_in("date,lean,gap,note\nexample,0,0\ncard,at last, it stood,the seam closed")
+    .starts_with("3: ")
+}
