@@ -133,3 +133,41 @@ test "a comma in a card's words can't give them to the next pleat" {
   expect mistake_in("date,lean,gap,note\nexample,0,0\ncard,at last, it stood,the seam closed")
     .starts_with("3: ")
 }
+
+// A row of a log with two measurements. Its note, if it has one, goes in the column `note_at`.
+fn row_of(key: Str, cells: [Text; 2], note_at: Size?, note: Str?) -> Text {
+  var row: List<Text> = [key, cells[0], cells[1]]
+  if note_at is some(at) and note is some(words) { row.insert(at, words) }
+  row.join(",")
+}
+
+test "a comma too many, anywhere in any row, is reported with its line or changes nothing" {
+  key = each("example", "margin", "card", "2026-01-01")
+  note_at: Size? = each(none, 1, 2, 3)
+  note: Str? = each(none, "", "so slow")
+  padding = each("", ",,")
+  filled: [Text; 2] = if key == "card" { ["it stood", "it held"] } else { ["1200", "25"] }
+  cells: [Text; 2] = [each(filled[0], ""), each(filled[1], "")]
+
+  // These aren't rows that a log may have.
+  if key == "example" and cells.has("") { return }
+  if key == "card" and note == "so slow" { return }
+  leaves_off_note = note_at is not none and note is none
+  if leaves_off_note and note_at != 3 { return }
+
+  // A comma too many would turn this row into another good one, with a blank note.
+  if leaves_off_note and cells[1] == "" { return }
+
+  header = row_of("date", ["a", "b"], note_at, "note") + padding
+  row = row_of(key, cells, note_at, note) + (if leaves_off_note { "" } else { padding })
+  rest = if key == "example" { "" } else { row_of("example", ["1", "1"], note_at, "") }
+  meant = parse("{header}\n{row}\n{rest}")
+  for at in 0..=row.size {
+    found = parse("{header}\n{row[..at]},{row[at..]}\n{rest}") catch mistake {
+      expect mistake.line == 2
+      continue
+    }
+
+    expect found == meant
+  }
+}
