@@ -19,7 +19,10 @@ None.
 ## Other rules that a user would notice
 - Sessions are sorted by date. Those of one day keep the log's order, and each counts as a session.
 - A blank reading leaves its slice of the dumpling empty, and ends any streak.
-- A row with too few or too many cells is refused, but it may leave off a note at its end.
+- A row with too few or too many cells is refused, even if the extra ones are blank. But it may leave
+  off a note at its end, and the `card` row may stop early.
+- If `note` is the last column, a note that's just a number is refused, since a comma in a number such
+  as 1,200 would look the same. So are any words under `note` in the `card` row.
 - A quoted cell may have several lines, but it's refused if a later one begins like a row: with a
   date or `margin`, and then a comma.
 - A column called `note`, with or without a unit, is never a measurement. A log whose example has a

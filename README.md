@@ -78,7 +78,8 @@ card,       ,            every note was there
 | `card` | Your own words for when a measurement comes to match. |
 | 2026-01-05 | One session. Leave a cell blank if you didn't measure it. |
 
-Numbers may be negative, and have up to 6 decimal places, within a billion of 0.
+Numbers may be negative, and have up to 6 decimal places, within a billion of 0. Write them without
+commas, as in 1200.5, and put quotes around any words that have a comma.
 
 ## Reading the reel
 - **Height.** Read a pleat above the middle of its label. Its distance from the outline is in

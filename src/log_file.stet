@@ -19,9 +19,14 @@ fn Row.cell(self, column: Size) -> Str { @cells.get(column) else "" }
 
 fn Row.mistake(self, message: Str) -> Mistake { Mistake { line: @line, message } }
 
+fn Row.too_many_cells(self) -> Mistake {
+  @mistake("this row has too many cells. Put quotes around text that has a comma")
+}
+
+// Any cells past `width` have to be blank.
 fn Row.check_width(self, width: Size) {
   if @cells.size > width and @cells[width..].any(cell => not cell.is_empty()) {
-    fail @mistake("this row has too many cells. Put quotes around text that has a comma")
+    fail @too_many_cells()
   }
 }
 
@@ -46,10 +51,10 @@ fn Column.new(at: Size, heading: Str) -> Column {
   Column { at, name: heading, unit: "" }
 }
 
-type Header { width: Size, columns: List<Column>, note_at: Size? }
+// A spreadsheet may pad the header with blank cells, which only `padded_width` counts.
+type Header { width: Size, padded_width: Size, columns: List<Column>, note_at: Size? }
 
 fn read_header(row: Row) -> Header {
-  // A spreadsheet may pad the header with blank cells.
   width = (row.cells.find_last_where(cell => not cell.is_empty()) else 0) + 1
   var columns = List<Column>(), note_at: Size? = none, names = Set<Text>()
   for at in 1..width {
@@ -64,13 +69,36 @@ fn read_header(row: Row) -> Header {
   }
 
   if columns.is_empty() { fail row.mistake("there's no measurement after \"date\"") }
-  Header { width, columns, note_at }
+  Header { width, padded_width: row.cells.size, columns, note_at }
 }
 
 // A short row could have lost a cell from its middle, so each measurement needs at least a comma.
 fn Header.check_numbers_fit(self, row: Row) {
   if @columns.first_where(column => column.at >= row.cells.size) is some(column) {
     fail row.mistake("this row has too few cells: it ends before {column.name}")
+  }
+}
+
+// A stray comma, as in 1,200, pushes the rest of its row along. That can hide in a blank cell at
+// the row's end, or in the place of a note that was left off.
+fn Header.check_not_shifted(self, row: Row) {
+  row.check_width(@width)
+  if row.cells.size > @padded_width { fail row.too_many_cells() }
+
+  at = @note_at else return
+  note = row.cell(at)
+  is_number = Number.read(note) is not none
+  match row.key() {
+    "example" if is_number => fail row.mistake(
+      "the example has a number under \"note\", which is for captions. If that's a measurement, rename it"
+    )
+    "card" if not note.is_empty() => fail row.mistake(
+      "the card row has words under \"note\". Put quotes around text that has a comma"
+    )
+    _ if is_number and at == @width - 1 => fail row.mistake(
+      "\"{note}\" is under \"note\". Write numbers without commas, or if it is a note, add a word to it"
+    )
+    else => {}
   }
 }
 
@@ -118,7 +146,7 @@ fn read_body(take rows: List<Row>, header: Header) -> Body {
   var named = Map<Text, Row>(), sessions = List<DatedRow>()
   for row in take rows {
     key = row.key()
-    row.check_width(header.width)
+    header.check_not_shifted(row)
     if key is "example" | "margin" | "card" {
       if named.has(key) { fail row.mistake("there's already a row for \"{key}\"") }
       if key != "card" { header.check_numbers_fit(row) }
@@ -136,12 +164,6 @@ fn read_body(take rows: List<Row>, header: Header) -> Body {
   example = named.get("example") else fail Mistake {
     line: none,
     message: "the log needs a row that begins with \"example\", with the measurements to match",
-  }
-
-  if header.note_at is some(at) and Number.read(example.cell(at)) is not none {
-    fail example.mistake(
-      "the example has a number under \"note\", which is for captions. If that's a measurement, rename it"
-    )
   }
 
   Body { example, margin: named.get("margin"), card: named.get("card"), sessions }

@@ -73,6 +73,9 @@ test "each mistake is named, with its line" {
     ("date,a\nexample,1\nmargin,-1", "3: the margin for a is below 0"),
     ("date,a\nexample,1\n\n2026-02-30,1", "4: \"2026-02-30\" isn't a date"),
     ("date,a\nexample,1\n2026-01-01,1,5", "3: this row has too many cells"),
+    ("date,a\nexample,1\n2026-01-01,1,", "3: this row has too many cells"),
+    ("date,a,note\nexample,1\n2026-01-01,1,200", "3: \"200\" is under \"note\". Write numbers"),
+    ("date,a,note\nexample,1\ncard,at last, yes", "3: the card row has words under \"note\""),
     ("date,a,b\nexample,1,1\n2026-01-01,1", "3: this row has too few cells: it ends before b"),
     ("date,a\nexample,\"1", "2: "),
   )
