@@ -174,3 +174,13 @@ test "a comma too many, anywhere in any row, is reported with its line or change
     expect found == meant
   }
 }
+
+test "ditto marks can't hide a row whose date is mistyped or missing" {
+  log = each(
+    "date,a,note\nexample,1\n2026-01-01,1,\"\n2026-1-2,2,\"\n2026-01-03,3",
+    "date,a,note\nexample,1\n2026-01-01,1,\"\n,2,\"\n2026-01-03,3",
+    "date,note,a\nexample,,1\n2026-01-01,\",1\n2026-1-2,\",9",  // 1 January got the 9.
+  )
+
+  expect mistake_in(log).starts_with("3: ")
+}
