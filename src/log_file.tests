@@ -184,3 +184,28 @@ test "ditto marks can't hide a row whose date is mistyped or missing" {
 
   expect mistake_in(log).starts_with("3: ")
 }
+
+test "with ditto marks in any rows, a log is refused or each session keeps its own numbers" {
+  note_at: Size = each(1, 2, 3)
+  gap = each("", " ")
+  line_end = each("\n", "\r\n")
+  keys = ["2026-01-01", each("2026-01-02", "2026-1-2", "Friday", "", "\"", "card"), "2026-01-03"]
+  var log = "{row_of("date", ["a", "b"], note_at, "note")}\n"
+  log += "{row_of("example", ["0", "0"], note_at, "")}\n"
+  var logged = List<Amount?>()
+  for at, key in keys {
+    note = gap + each("\"", "", "\"slow, again\"") + gap
+    log += row_of(key, ["{at}", "7"], note_at, note) + line_end
+    if key != "card" {
+      logged.push(Number.read("{at}").map(number => Amount(number)))
+    }
+  }
+
+  practice = parse(log) catch mistake {
+    expect mistake.line is not none
+    return
+  }
+
+  expect practice.measures[0].readings == logged
+  expect (practice.measures[0].card_words is not none) == keys.has("card")
+}
