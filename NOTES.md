@@ -24,7 +24,7 @@ None.
 - If `note` is the last column, a note that's just a number is refused, since a comma in a number such
   as 1,200 would look the same. So are any words under `note` in the `card` row.
 - A quoted cell may have several lines, but it's refused if a later one begins like a row: with a
-  date or `margin`, and then a comma.
+  date or `margin`, and then a comma. So is one that runs from a ditto mark (") to another.
 - A column called `note`, with or without a unit, is never a measurement. A log whose example has a
   number there is refused.
 - The sepia is grayish, so that the one saturated orange reads as the only warm color.

@@ -211,6 +211,13 @@ fn swallowed_row(cell: Str) -> Text? {
   none
 }
 
+// A ditto mark is a quote that's alone in its cell. So what lies between two of them begins with
+// the end of a cell, and ends with the start of one, whatever the rows in it hold.
+fn is_between_ditto_marks(cell: Str) -> Bool {
+  (first_line, some(_)) = cell.cut('\n') else return false
+  (first_line.is_blank() or first_line.trim().starts_with(",")) and cell.trim().ends_with(",")
+}
+
 fn read_rows(text: Str) -> List<Row> {
   repaired = csv.repair(text, ',', csv.Leniency { quotes: :allow_bare, trim_around_quotes: true })
   var reader = csv.reader(repaired, ','), rows = List<Row>()
@@ -220,6 +227,13 @@ fn read_rows(text: Str) -> List<Row> {
         fail Mistake {
           line: reader.line,
           message: "a quote in this row isn't closed before the row for \"{key}\"",
+        }
+      }
+
+      if is_between_ditto_marks(cell) {
+        fail Mistake {
+          line: reader.line,
+          message: "a ditto mark in this row opens a quote. Write out what it stands for",
         }
       }
     }
