@@ -209,3 +209,8 @@ test "with ditto marks in any rows, a log is refused or each session keeps its o
   expect practice.measures[0].readings == logged
   expect (practice.measures[0].card_words is not none) == keys.has("card")
 }
+
+test "a unit may have parentheses of its own" {
+  measure = parse("date,loudness (dB(A))\nexample,70").measures[0]
+  expect measure.name == "loudness" and measure.unit == "dB(A)"
+}
