@@ -214,3 +214,14 @@ test "a unit may have parentheses of its own" {
   measure = parse("date,loudness (dB(A))\nexample,70").measures[0]
   expect measure.name == "loudness" and measure.unit == "dB(A)"
 }
+
+test "a heading gives back the name and the unit that it was made from" {
+  name = each("height", "left hand", "height (left)", "f(x) peak", "1) reach", "高度")
+  unit = each("mm", "°", "dB(A)", "W/(m K)", "(m/s)/s", "(a)(b)", "g (dry (oven))")
+  expect Column(1, "{name}{each(" ", "")}({unit})") == Column { at: 1, name, unit }
+}
+
+test "a heading that doesn't end in a name and a unit is all name" {
+  heading = each("height", "(mm)", "(dB(A))", "smile :)", "height (mm", "reach (cm) left", "a (b))")
+  expect Column(1, heading) == Column { at: 1, name: heading, unit: "" }
+}
