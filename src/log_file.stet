@@ -42,10 +42,25 @@ fn Row.amount(self, column: Column) -> Amount? {
 
 type Column { at: Size, name: Text, unit: Text }
 
-// Splits a heading such as "height (mm)" into its name and its unit.
+// If the text ends with ")", returns the position of the "(" that it closes.
+fn start_of_last_parentheses(text: Str) -> Size? {
+  if not text.ends_with(")") { return none }
+
+  var depth = 0
+  for at, byte in reverse text.bytes {
+    if byte == ')' { depth += 1 }
+    if byte == '(' { depth -= 1 }
+    if depth == 0 { return at }
+  }
+
+  none
+}
+
+// Splits a heading such as "height (mm)" or "loudness (dB(A))" into its name and its unit.
 fn Column.new(at: Size, heading: Str) -> Column {
-  if heading.strip_suffix(")") is some(open) and open.cut_last('(') is (name, some(unit)) {
-    if not name.is_blank() { return Column { at, name: name.trim(), unit: unit.trim() } }
+  if start_of_last_parentheses(heading) is some(open) and not heading[..open].is_blank() {
+    unit = heading[open + 1..heading.size - 1]
+    return Column { at, name: heading[..open].trim(), unit: unit.trim() }
   }
 
   Column { at, name: heading, unit: "" }
