@@ -128,12 +128,16 @@ or put into words. They're about runs that finish, and don't rule out a crash.
 
 **Only tested:**
 - Reading the log: that each row keeps its own date and numbers, and that mistakes are refused with
-  their line. The frames are compared with the rows of shuffled and damaged logs.
-- Turning heights into dots, and the labels, the key and the example's frame. The tests read the dots
-  back from the printed characters, for many counts and widths of pleat, with decimals and blanks.
+  their line. The frames are compared with the rows of shuffled and damaged logs, and stray commas and
+  ditto marks are tried in each kind of row. A slip that makes another good row isn't caught, and
+  NOTES.md lists those that are known.
+- That each frame is printed, with its date, its labels and its heights as dots, and so are the key and
+  the example's frame. The tests read the dots back from the printed characters, for many counts and
+  widths of pleat, with decimals and blanks.
 - The cards' words, and that each is printed once, before its session. That includes the opening
   card's dates, the closing card's counts, and which pleats it names. Every word is compared with a
   slow model's.
 - That the warm ink reaches the warm pleat's dough and labels, and nothing else, and that it's the only
   warm color in each of the three palettes. The tests decode the codes that are printed.
+- That a scale is fine enough to show the misses. The proofs would allow one that made every pleat flat.
 - The rounding of a scale, the gaping and leaning, the grain, and the options and exit codes.
