@@ -1,22 +1,7 @@
 # Notes
 
 ## Open questions about the spec
-1. Should every row have to have all of its cells? Today it may leave off its note, and the `card` row
-   may stop early, so a few slips make another good row, against rule 5. Under `date,a,b,note`,
-   `2026-01-01,1,200,` is read as 1 and 200, though it may mean 1,200 and a blank. Requiring every cell
-   would catch these, but would refuse logs like README.md's.
-2. Should a note that's just a number be allowed? It's refused today, to catch `1,200`. If every cell
-   were required, it could be allowed.
-3. Should a quoted cell be kept to one line? Today a stray quote, as in `"oops`, and a later one, as in
-   `3"`, can still hide the rows between them if none of those has a good date. They show up in the
-   caption. One line to a cell would end that, but would refuse a spreadsheet's notes of several lines.
-4. Should a climb after a dip count as steady? Toward 120, the readings 106, 106, 106, 100, 101, 102,
-   103, 104, 105, 106 end with "This part was yours.", though the last six all rose. That follows the
-   rule for "at rest". It could also ask that the last five readings aren't moving.
-5. Should a pleat be able to settle if its example is 0 and it has no margin? 5% of 0 is 0, so today
-   only identical readings do, and 5, 5.1, 5, 5.1, 5 never does. The log could be asked for a margin.
-6. Should a wild reading be reported? Toward 120, one 1200 makes a row stand for 400, so 100 and 130
-   are drawn on the outline. Today the heights stay true to that scale, and nothing is said.
+None.
 
 ## Rules that must always hold
 1. A pleat stands as far above or below the outline as my number is from the example's. It's never

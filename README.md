@@ -101,8 +101,17 @@ commas, as in 1200.5, and put quotes around any words that have a comma.
      of that final unbroken rest, which is where the warm color and the mark `◆ steady` begin. Its
      cards count from four sessions before that.
 
-  No rule can always tell a slow climb from scatter. A very slow climb can pass, as can one that
-  follows a dip, and a level pleat can miss by chance.
+## Limits
+- A row may leave off its note, and the `card` row may stop early, so a few slips make another good row.
+  Under `date,a,b,note`, `2026-01-01,1,200,` is read as 1 and 200, even if you meant 1,200 and a blank.
+- A note in the last column can't be just a number, since the end of `1,200` would look the same.
+- A quoted cell may have several lines. So a stray quote, as in `"oops`, and a later one, as in `3"`, can
+  hide the rows between them if none of those has a good date. They show up in the caption.
+- No rule can always tell a slow climb from scatter. A very slow climb can pass for steady, as can one
+  that follows a dip, and a level pleat can miss by chance.
+- If an example is 0 and has no margin, only identical readings can settle, since 5% of 0 is 0.
+- One wild reading flattens its pleat in the other frames, with no warning. The heights stay true to
+  the scale.
 
 ## What's proved, and what's tested
 The proofs start from the log as it was read, and stop at the numbers that are handed over to be drawn
@@ -130,7 +139,7 @@ or put into words. They're about runs that finish, and don't rule out a crash.
 - Reading the log: that each row keeps its own date and numbers, and that mistakes are refused with
   their line. The frames are compared with the rows of shuffled and damaged logs, and stray commas and
   ditto marks are tried in each kind of row. A slip that makes another good row isn't caught, and
-  NOTES.md lists those that are known.
+  "Limits" lists those that are known.
 - That each frame is printed, with its date, its labels and its heights as dots, and so are the key and
   the example's frame. The tests read the dots back from the printed characters, for many counts and
   widths of pleat, with decimals and blanks.
