@@ -1,13 +1,13 @@
 // Decides whether a pleat has settled in a place of its own, which is what earns the warm color.
 import ./practice { Amount, Measure, Target }
 
-const sessions_to_settle = 5
+const frames_to_settle = 5
 const readings_to_compare = 10
 
 // The spec functions here are README.md's rule. They use none of the code's functions or constants,
 // so that a slip in the code can't change the rule too.
 
-// From the session `since` to the end of the log, each reading is there, is outside the example's
+// From the frame `since` to the end of the reel, each reading is there, is outside the example's
 // margin, and is within one margin of each of the others.
 spec fn stays_apart(target: Target, readings: [Amount?], since: Int) -> Bool {
   0 <= since <= readings.size and every i in since..readings.size {
@@ -42,41 +42,39 @@ spec fn has_trend(values: [Amount]) -> Bool {
   4 * net_rises(values, values.size).abs() >= values.size * (values.size - 1)
 }
 
-// The session is at least the run's fifth, and the run's last ten readings up to it have no trend.
-spec fn rests(readings: [Amount?], run_start: Int, session: Int) -> Bool {
+// The frame is at least the run's fifth, and the run's last ten readings up to it have no trend.
+spec fn rests(readings: [Amount?], run_start: Int, frame: Int) -> Bool {
   0 <= run_start
-    and run_start + 4 <= session < readings.size
-    and not has_trend(
-      readings[max(run_start, session - 9)..session + 1].filter_map(reading => reading)
-    )
+    and run_start + 4 <= frame < readings.size
+    and not has_trend(readings[max(run_start, frame - 9)..frame + 1].filter_map(reading => reading))
 }
 
-// The measure is at rest in this session and in every later one. Nothing else may be called steady.
-pub spec fn is_steady(measure: Measure, session: Int) -> Bool {
+// The measure is at rest in this frame and in every later one. Nothing else may be called steady.
+pub spec fn is_steady(measure: Measure, frame: Int) -> Bool {
   opaque
   start = closing_run_start(measure.target, measure.readings)
-  0 <= session < measure.readings.size
-    and every later in session..measure.readings.size { rests(measure.readings, start, later) }
+  0 <= frame < measure.readings.size
+    and every later in frame..measure.readings.size { rests(measure.readings, start, later) }
 }
 
-// The first session in which the measure is steady, if it has settled.
+// The first frame in which the measure is steady, if it has settled.
 pub spec fn steady_from(measure: Measure) -> Int? {
   opaque
 
-  claim every session in 0..measure.readings.size {
-    is_steady(measure, session) == (result is some(first) and first <= session)
+  claim every frame in 0..measure.readings.size {
+    is_steady(measure, frame) == (result is some(first) and first <= frame)
   }
 
   claim if result is some(first) { 0 <= first < measure.readings.size }
 
-  range_list(0, measure.readings.size).find_where(session => is_steady(measure, session))
+  range_list(0, measure.readings.size).find_where(frame => is_steady(measure, frame))
 }
 
-// The pleat is steady by this session, no other was steady sooner, and none to its left as soon.
-pub spec fn is_warm(measures: [Measure], pleat: Int, session: Int) -> Bool {
+// The pleat is steady by this frame, no other was steady sooner, and none to its left as soon.
+pub spec fn is_warm(measures: [Measure], pleat: Int, frame: Int) -> Bool {
   0 <= pleat < measures.size
     and steady_from(measures[pleat]) is some(first)
-    and first <= session
+    and first <= frame
     and every other, measure in measures {
       if steady_from(measure) is some(rival) {
         first < rival or (first == rival and pleat <= other)
@@ -84,7 +82,7 @@ pub spec fn is_warm(measures: [Measure], pleat: Int, session: Int) -> Bool {
     }
 }
 
-// Returns the first session from which the readings stay apart.
+// Returns the first frame from which the readings stay apart.
 fn start_of_last_plateau(target: Target, readings: [Amount?]) -> Size {
   claim stays_apart(target, readings, result)
   claim result == 0 or not stays_apart(target, readings, result - 1)
@@ -146,17 +144,17 @@ fn is_moving(values: [Amount]) -> Bool {
   2 * (rises - falls).abs() >= pairs
 }
 
-// A session of the plateau is judged from its fifth on, by the plateau's last ten readings so far.
-fn is_at_rest(readings: [Amount?], plateau_start: Size, session: Size) -> Bool {
-  require session < readings.size
-  claim result == rests(readings, plateau_start, session)
+// A frame of the plateau is judged from its fifth on, by the plateau's last ten readings so far.
+fn is_at_rest(readings: [Amount?], plateau_start: Size, frame: Size) -> Bool {
+  require frame < readings.size
+  claim result == rests(readings, plateau_start, frame)
 
-  if session + 1 - plateau_start < sessions_to_settle { return false }
-  recent = readings[plateau_start..session + 1].last_items(readings_to_compare)
+  if frame + 1 - plateau_start < frames_to_settle { return false }
+  recent = readings[plateau_start..frame + 1].last_items(readings_to_compare)
   not is_moving(recent.filter_map(reading => reading))
 }
 
-// If a measure is at rest in the last session, returns the session that its cards count from.
+// If a measure is at rest in the last frame, returns the frame that its cards count from.
 // That's four before its final unbroken rest began.
 fn settled_since(measure: Measure) -> Size? {
   claim if result is some(since) {
@@ -164,8 +162,8 @@ fn settled_since(measure: Measure) -> Size? {
   }
 
   // It's steady in all of its final rest, and nowhere else.
-  claim every session in 0..measure.readings.size {
-    is_steady(measure, session) == (result is some(since) and session >= since + 4)
+  claim every frame in 0..measure.readings.size {
+    is_steady(measure, frame) == (result is some(since) and frame >= since + 4)
   }
 
   claim if result is some(since) {
@@ -178,29 +176,29 @@ fn settled_since(measure: Measure) -> Size? {
   plateau_start = start_of_last_plateau(measure.target, readings)
   var rest_start = readings.size
   while rest_start > 0 and is_at_rest(readings, plateau_start, rest_start - 1) {
-    invariant every session in rest_start..readings.size { rests(readings, plateau_start, session) }
+    invariant every frame in rest_start..readings.size { rests(readings, plateau_start, frame) }
 
     rest_start -= 1
   }
 
-  if rest_start == readings.size { none } else { rest_start - (sessions_to_settle - 1) }
+  if rest_start == readings.size { none } else { rest_start - (frames_to_settle - 1) }
 }
 
 // `measure` is a position in the log's measures.
 pub data Settled { measure: Size, since: Size }
 
-// The first session of the final rest, which is the fifth that the cards count.
-pub fn Settled.steady_at(self) -> Size { @since + sessions_to_settle - 1 }
+// The first frame of the final rest, which is the fifth that the cards count.
+pub fn Settled.steady_at(self) -> Size { @since + frames_to_settle - 1 }
 
-// The measure is first steady four sessions after `since`, and stays apart from `since` on.
+// The measure is first steady four frames after `since`, and stays apart from `since` on.
 pub spec fn has_settled(measures: [Measure], one: Settled) -> Bool {
   one.measure < measures.size
     and steady_from(measures[one.measure]) == one.since + 4
     and stays_apart(measures[one.measure].target, measures[one.measure].readings, one.since)
 }
 
-// These are all of the measures that have settled, each with its first steady session. They're in
-// order of that session, and then from left to right.
+// These are all of the measures that have settled, each with its first steady frame. They're in
+// order of that frame, and then from left to right.
 pub spec fn is_ranking(measures: [Measure], settled: [Settled]) -> Bool {
   (every one in settled { has_settled(measures, one) })
     and (every at, measure in measures {

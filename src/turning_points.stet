@@ -2,10 +2,10 @@
 import time
 import ./practice { Practice, Session, Standing, are_in_order }
 
-// One good day isn't a turning point. It takes this many sessions in a row.
-const sessions_to_turn = 3
+// One good day isn't a turning point. It takes this many frames in a row.
+const frames_to_turn = 3
 
-// The sessions from `start` up to, but not including, `end` all have this standing.
+// The frames from `start` up to, but not including, `end` all have this standing.
 pub data Streak { standing: Standing, start: Size, end: Size }
 
 fn streak_at(standings: [Standing], start: Size) -> Streak {
@@ -19,7 +19,7 @@ fn streak_at(standings: [Standing], start: Size) -> Streak {
   Streak { standing: standings[start], start, end }
 }
 
-// A turn lasts for three sessions or more, and is a real change from an earlier session.
+// A turn lasts for three frames or more, and is a real change from an earlier frame.
 spec fn is_turn(standings: [Standing], streak: Streak) -> Bool {
   streak.start + 3 <= streak.end <= standings.size
     and (every at in streak.start..streak.end { standings[at] == streak.standing })
@@ -30,7 +30,7 @@ spec fn is_turn(standings: [Standing], streak: Streak) -> Bool {
     }
 }
 
-// The three sessions just before `end` all have this standing.
+// The three frames just before `end` all have this standing.
 spec fn are_three(standings: [Standing], end: Int, standing: Standing) -> Bool {
   3 <= end <= standings.size
     and standings[end - 3] == standing
@@ -38,13 +38,13 @@ spec fn are_three(standings: [Standing], end: Int, standing: Standing) -> Bool {
     and standings[end - 1] == standing
 }
 
-// Before the session `end`, there were three matches in a row, and no three misses in a row since.
+// Before the frame `end`, there were three matches in a row, and no three misses in a row since.
 spec fn holds_match(standings: [Standing], end: Int) -> Bool {
   if end <= 0 or are_three(standings, end, :missed) { return false }
   are_three(standings, end, :matched) or holds_match(standings, end - 1)
 }
 
-// README.md's rule for the sessions in which a measure comes to match, or drifts.
+// README.md's rule for the frames in which a measure comes to match, or drifts.
 pub spec fn turns_at(standings: [Standing], start: Int) -> Bool {
   0 < start < standings.size
     and standings[start - 1] != standings[start]
@@ -55,7 +55,7 @@ pub spec fn turns_at(standings: [Standing], start: Int) -> Bool {
     }
 }
 
-// The streak begins at a turn, and is all of the sessions in a row that have its standing.
+// The streak begins at a turn, and is all of the frames in a row that have its standing.
 pub spec fn is_whole_turn(standings: [Standing], streak: Streak) -> Bool {
   is_turn(standings, streak)
     and turns_at(standings, streak.start)
@@ -85,7 +85,7 @@ pub fn turns(standings: [Standing]) -> List<Streak> {
     invariant every turn in found { turn.start < at and is_whole_turn(standings, turn) }
 
     streak = streak_at(standings, at)
-    is_long = streak.end - streak.start >= sessions_to_turn
+    is_long = streak.end - streak.start >= frames_to_turn
     if streak.standing == :matched and is_long {
       if has_missed and not is_held { found.push(streak) }
       is_held = true
