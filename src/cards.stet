@@ -1,13 +1,15 @@
 // Words the title cards. Each statement comes with the numbers that it rests on.
 import time
 import ./facts { Fact, Spread }
-import ./practice { Measure, Practice, Session, are_in_order, date_text, number_text }
+import ./footage { Footage }
+import ./practice { Measure, date_text, number_text }
 import ./settling { Settled }
 import ./turning_points { Streak }
 
 pub data Statement { words: Text, evidence: Text = "" }
 
-pub fn opening(practice: Practice) -> List<Statement> {
+pub fn opening(footage: Footage) -> List<Statement> {
+  practice = footage.log
   title = Statement { words: practice.credits.title, evidence: practice.credits.subtitle }
   first = practice.sessions.first() else return [title]
   last = practice.sessions[practice.sessions.size - 1]
@@ -22,24 +24,24 @@ pub fn opening(practice: Practice) -> List<Statement> {
 }
 
 // The year is only given if the log has more than one.
-fn month_text(sessions: [Session], at: Size) -> Text {
-  date = sessions[at].date
+fn month_text(footage: Footage, at: Size) -> Text {
+  (sessions, date) = (footage.log.sessions, footage.date(at))
   month = time.month_names[date.month - 1]
   is_one_year = sessions[0].date.year == sessions[sessions.size - 1].date.year
   if is_one_year { month } else { "{month} {date.year}" }
 }
 
-fn day_text(sessions: [Session], at: Size) -> Text {
-  "{sessions[at].date.day} {month_text(sessions, at)}"
+fn day_text(footage: Footage, at: Size) -> Text {
+  "{footage.date(at).day} {month_text(footage, at)}"
 }
 
 fn turn_statement(
-  practice: Practice,
+  footage: Footage,
   measure: Measure,
   turn: Streak,
   is_whole_month: Bool,
 ) -> Statement {
-  theirs = practice.credits.theirs
+  theirs = footage.log.credits.theirs
   margin = measure.with_unit(measure.target.margin)
   is_exact = measure.target.margin == 0
   (event, distance) = if turn.standing == :matched {
@@ -55,9 +57,9 @@ fn turn_statement(
   }
 
   when = if is_whole_month {
-    "In {month_text(practice.sessions, turn.start)}"
+    "In {month_text(footage, turn.start)}"
   } else {
-    "On {day_text(practice.sessions, turn.start)}"
+    "On {day_text(footage, turn.start)}"
   }
 
   stop = if [".", "!", "?"].any(mark => event.ends_with(mark)) { "" } else { "." }
@@ -67,18 +69,18 @@ fn turn_statement(
   }
 }
 
-fn statement_of(practice: Practice, fact: Fact) -> Statement {
-  day = day_text(practice.sessions, fact.at)
+fn statement_of(footage: Footage, fact: Fact) -> Statement {
+  day = day_text(footage, fact.at)
   match fact.event {
-    :quiet(days) => Statement { words: "The log was quiet for {days} days." }
+    :quiet(pause) => Statement { words: "The log was quiet for {pause.days} days." }
     :turn(measure, streak, is_whole_month) =>
-      turn_statement(practice, practice.measures[measure], streak, is_whole_month)
+      turn_statement(footage, footage.tracks[measure].measure, streak, is_whole_month)
     :full_match => Statement {
-      words: "On {day}, every pleat matched {practice.credits.theirs}.",
+      words: "On {day}, every pleat matched {footage.log.credits.theirs}.",
       evidence: "for the first time in this log",
     }
     :own_place(spread) => {
-      measure = practice.measures[spread.measure]
+      measure = footage.tracks[spread.measure].measure
       Statement {
         words: "By {day}, the {measure.name} had found its own place.",
         evidence: "{range_text(measure, spread)}, {spread.count} sessions in a row",
@@ -87,14 +89,13 @@ fn statement_of(practice: Practice, fact: Fact) -> Statement {
   }
 }
 
-// Returns, for each session, what the card before its frame says. Most have no card.
-pub fn at_turning_points(practice: Practice, settled: [Settled]) -> List<List<Statement>> {
-  proved require settling.is_ranking(practice.measures, settled)
-  proved require are_in_order(practice.sessions)
-  claim result.size == practice.sessions.size
+// Returns, for each frame, what the card before it says. Most have no card.
+pub fn at_turning_points(footage: Footage, settled: [Settled]) -> List<List<Statement>> {
+  proved require settling.is_ranking(footage.tracks, settled)
+  claim result.size == footage.frames.size
 
-  var cards = List.filled(practice.sessions.size, List<Statement>())
-  for fact in facts.find(practice, settled) { cards[fact.at].push(statement_of(practice, fact)) }
+  var cards = List.filled(footage.frames.size, List<Statement>())
+  for fact in facts.find(footage, settled) { cards[fact.at].push(statement_of(footage, fact)) }
 
   cards
 }
@@ -107,40 +108,40 @@ fn range_text(measure: Measure, spread: Spread) -> Text {
   }
 }
 
-fn settled_evidence(practice: Practice, settled: Settled) -> Text {
-  proved require settling.has_settled(practice.measures, settled)
+fn settled_evidence(footage: Footage, settled: Settled) -> Text {
+  proved require settling.has_settled(footage.tracks, settled)
 
-  measure = practice.measures[settled.measure]
-  spread = facts.spread_until(practice.measures, settled, practice.sessions.size)
+  measure = footage.tracks[settled.measure].measure
+  spread = facts.spread_until(footage.tracks, settled, footage.frames.size)
   range = range_text(measure, spread)
   example = measure.with_unit(measure.target.example)
-  "{measure.name}: {range} for the last {spread.count} sessions, where {practice.credits.theirs} was {example}"
+  "{measure.name}: {range} for the last {spread.count} sessions, where {footage.log.credits.theirs} was {example}"
 }
 
-pub fn closing(practice: Practice, settled: [Settled]) -> List<Statement> {
-  proved require settling.is_ranking(practice.measures, settled)
+pub fn closing(footage: Footage, settled: [Settled]) -> List<Statement> {
+  proved require settling.is_ranking(footage.tracks, settled)
 
-  first = settled.first() else return [last_session_statement(practice)]
+  first = settled.first() else return [last_frame_statement(footage)]
   own = Statement {
-    words: "This part was {practice.credits.yours}.",
-    evidence: settled_evidence(practice, first),
+    words: "This part was {footage.log.credits.yours}.",
+    evidence: settled_evidence(footage, first),
   }
 
   [own] + settled[1..].map(other => Statement {
-    words: "The {practice.measures[other.measure].name} held steady too.",
-    evidence: settled_evidence(practice, other),
+    words: "The {footage.tracks[other.measure].measure.name} held steady too.",
+    evidence: settled_evidence(footage, other),
   })
 }
 
-fn last_session_statement(practice: Practice) -> Statement {
-  if practice.sessions.is_empty() { return Statement { words: "No sessions yet." } }
+fn last_frame_statement(footage: Footage) -> Statement {
+  if footage.frames.is_empty() { return Statement { words: "No sessions yet." } }
 
-  last = practice.sessions.size - 1
-  matched = practice.measures.count(measure => measure.standing(last) == :matched)
-  blank = practice.measures.count(measure => measure.standing(last) == :unmeasured)
-  pleats = practice.measures.size.with_noun("pleat", "pleats")
+  last = footage.frames.size - 1
+  matched = footage.tracks.count(track => track.measure.standing(last) == :matched)
+  blank = footage.tracks.count(track => track.measure.standing(last) == :unmeasured)
+  pleats = footage.tracks.size.with_noun("pleat", "pleats")
   Statement {
-    words: "In the last session, {matched} of {pleats} matched {practice.credits.theirs}.",
+    words: "In the last session, {matched} of {pleats} matched {footage.log.credits.theirs}.",
     evidence: if blank == 0 { "" } else { "{blank.with_noun("was", "were")} not measured" },
   }
 }

@@ -1,14 +1,15 @@
 import ./log_file
 
-fn read(log: Str) -> Practice {
-  log_file.parse(log) catch e { panic("the log has a mistake: {e.message}") }
+fn read(log: Str) -> Footage {
+  practice = log_file.parse(log) catch e { panic("the log has a mistake: {e.message}") }
+  Footage(practice, none)
 }
 
 // Each statement, after the number of the session that it comes before.
 fn said(log: Str) -> List<Text> {
-  practice = read(log)
+  footage = read(log)
   var all = List<Text>()
-  for at, card in at_turning_points(practice, settling.find(practice.measures)) {
+  for at, card in at_turning_points(footage, settling.find(footage.tracks)) {
     for statement in card {
       all.push("{at + 1}: {statement.words} [{statement.evidence}]")
     }
@@ -55,9 +56,9 @@ test "the first session in which everything matched" {
 }
 
 test "the opening and closing cards count what's there" {
-  practice = read("title,T\ndate,a,b,c\nexample,1,1,1\n2026-01-01,1,,2")
-  expect opening(practice).map(item => item.words) == ["T", "1 session, on 1 January 2026"]
-  expect closing(practice, []) == [
+  footage = read("title,T\ndate,a,b,c\nexample,1,1,1\n2026-01-01,1,,2")
+  expect opening(footage).map(item => item.words) == ["T", "1 session, on 1 January 2026"]
+  expect closing(footage, []) == [
     Statement {
       words: "In the last session, 1 of 3 pleats matched the example.",
       evidence: "1 was not measured",
@@ -67,8 +68,8 @@ test "the opening and closing cards count what's there" {
 }
 
 test "the opening card gives the earliest and the latest date" {
-  practice = read("date,a\nexample,1\n2026-03-08,1\n2027-01-02,1\n2025-12-31,1\n2026-05-05,1")
-  expect opening(practice)[1].words == "4 sessions, from 31 December 2025 to 2 January 2027"
+  footage = read("date,a\nexample,1\n2026-03-08,1\n2027-01-02,1\n2025-12-31,1\n2026-05-05,1")
+  expect opening(footage)[1].words == "4 sessions, from 31 December 2025 to 2 January 2027"
   expect opening(read("date,a\nexample,1\n2026-03-08,1\n2026-03-08,2"))[1].words
     == "2 sessions, on 8 March 2026"
 }
@@ -96,8 +97,8 @@ test "each card for a settled pleat gives the range of just the sessions that it
   expect said(log)
     == ["6: By 6 March, the tempo had found its own place. [101 to 102, 5 sessions in a row]"]
 
-  practice = read(log)
-  expect closing(practice, settling.find(practice.measures))[0].evidence
+  footage = read(log)
+  expect closing(footage, settling.find(footage.tracks))[0].evidence
     == "tempo: 99 to 104 for the last 8 sessions, where the example was 120"
 }
 

@@ -3,6 +3,7 @@
 // that.
 import time
 import ./cards { Statement }
+import ./footage { Footage }
 import ./log_file
 import ./settling { Settled }
 
@@ -172,10 +173,10 @@ test "the cards say all that the model does, and nothing else" (
     if is_exact { 0 } else { 2 },
   )
 
-  practice = log_file.parse(model.log())
-  settled = settling.find(practice.measures)
-  expect quoted(cards.opening(practice)) == model.opening()
-  expect cards.at_turning_points(practice, settled).map(card => quoted(card))
+  footage = Footage(log_file.parse(model.log()), none)
+  settled = settling.find(footage.tracks)
+  expect quoted(cards.opening(footage)) == model.opening()
+  expect cards.at_turning_points(footage, settled).map(card => quoted(card))
     == List.filled_by(model.dates.size, at => model.card(at, settled))
-  expect quoted(cards.closing(practice, settled)) == model.closing(settled)
+  expect quoted(cards.closing(footage, settled)) == model.closing(settled)
 }

@@ -1,17 +1,18 @@
 // Works out what the cards state, as plain numbers that can be proved against the log. cards.stet
 // only puts them into words.
-import ./practice { Amount, Measure, Practice, Session, Standing, are_in_order }
+import ./footage { Footage, Track }
+import ./practice { Amount, Measure, Session, Standing, are_in_order }
 import ./settling { Settled }
-import ./turning_points { Streak }
+import ./turning_points { Pause, Streak }
 
-// The lowest and the highest of a measure's readings in `count` sessions in a row.
+// The lowest and the highest of a measure's readings in `count` frames in a row.
 pub data Spread { measure: Size, low: Amount, high: Amount, count: Size }
 
-// The sessions are those just before `end`.
-spec fn is_spread(measures: [Measure], spread: Spread, end: Int) -> Bool {
-  if spread.measure >= measures.size { return false }
+// The frames are those just before `end`.
+spec fn is_spread(tracks: [Track], spread: Spread, end: Int) -> Bool {
+  if spread.measure >= tracks.size { return false }
 
-  readings = measures[spread.measure].readings
+  readings = tracks[spread.measure].measure.readings
   start = end - spread.count
   0 <= start <= end <= readings.size
     and (every at in start..end {
@@ -21,15 +22,15 @@ spec fn is_spread(measures: [Measure], spread: Spread, end: Int) -> Bool {
     and any at in start..end { readings[at] == spread.high }
 }
 
-// Covers a settled measure from the session that its cards count from, up to but not including
+// Covers a settled measure from the frame that its cards count from, up to but not including
 // `end`.
-pub fn spread_until(measures: [Measure], settled: Settled, end: Size) -> Spread {
-  proved require settling.has_settled(measures, settled)
-    and settled.since < end <= measures[settled.measure].readings.size
-  claim is_spread(measures, result, end)
+pub fn spread_until(tracks: [Track], settled: Settled, end: Size) -> Spread {
+  proved require settling.has_settled(tracks, settled)
+    and settled.since < end <= tracks[settled.measure].size()
+  claim is_spread(tracks, result, end)
   claim result.measure == settled.measure and result.count == end - settled.since
 
-  values = measures[settled.measure].readings[settled.since..end].map(
+  values = tracks[settled.measure].measure.readings[settled.since..end].map(
     reading => reading else panic("a settled measure has no blanks")
   )
   (some(low), some(high)) =
@@ -58,12 +59,12 @@ fn covers_month(sessions: [Session], streak: Streak) -> Bool {
 }
 
 pub type Event =
-  | quiet(days: Int)
+  | quiet(Pause)
   | turn(measure: Size, streak: Streak, is_whole_month: Bool)
   | full_match
   | own_place(Spread)
 
-// `at` is the session that the card comes before, and whose date it gives.
+// `at` is the frame that the card comes before, and whose date it gives.
 pub data Fact { at: Size, event: Event }
 
 fn standings_of(measure: Measure) -> List<Standing> {
@@ -73,25 +74,26 @@ fn standings_of(measure: Measure) -> List<Standing> {
   measure.readings.map(reading => measure.target.standing(reading))
 }
 
-spec fn is_in_log(practice: Practice, fact: Fact) -> Bool {
-  measures = practice.measures
-  fact.at < practice.sessions.size and match fact.event {
-    :quiet(days) => turning_points.is_pause(practice.sessions, fact.at, days)
-    :turn(measure, streak, is_whole_month) => measure < measures.size
+spec fn is_in_log(footage: Footage, fact: Fact) -> Bool {
+  (sessions, tracks) = (footage.log.sessions, footage.tracks)
+  fact.at < footage.frames.size and match fact.event {
+    :quiet(pause) => turning_points.is_pause(sessions, pause.ends_at, pause.days)
+      and footage.frames[fact.at].start <= pause.ends_at < footage.frames[fact.at].end
+    :turn(measure, streak, is_whole_month) => measure < tracks.size
       and streak.start == fact.at
-      and turning_points.is_whole_turn(standings_of(measures[measure]), streak)
-      and is_whole_month == has_whole_month(practice.sessions, streak)
-    :full_match => measures.size > 1 and turning_points.is_first_full_match(practice, fact.at)
-    :own_place(spread) => settling.is_warm(measures, spread.measure, fact.at)
-      and settling.steady_from(measures[spread.measure]) == fact.at
+      and turning_points.is_whole_turn(standings_of(tracks[measure].measure), streak)
+      and is_whole_month == (footage.by is none and has_whole_month(sessions, streak))
+    :full_match => tracks.size > 1 and turning_points.is_first_full_match(footage, fact.at)
+    :own_place(spread) => settling.is_warm(tracks, spread.measure, fact.at)
+      and settling.steady_from(tracks[spread.measure]) == fact.at
       and spread.count == 5
-      and is_spread(measures, spread, fact.at + 1)
+      and is_spread(tracks, spread, fact.at + 1)
   }
 }
 
-spec fn has_every_turn(practice: Practice, facts: [Fact], column: Int) -> Bool {
-  0 <= column < practice.measures.size and every at in 0..practice.sessions.size {
-    if turning_points.turns_at(standings_of(practice.measures[column]), at) {
+spec fn has_every_turn(footage: Footage, facts: [Fact], column: Int) -> Bool {
+  0 <= column < footage.tracks.size and every at in 0..footage.frames.size {
+    if turning_points.turns_at(standings_of(footage.tracks[column].measure), at) {
       any fact in facts {
         fact.at == at and fact.event is :turn(measure, _, _) and measure == column
       }
@@ -99,36 +101,33 @@ spec fn has_every_turn(practice: Practice, facts: [Fact], column: Int) -> Bool {
   }
 }
 
-fn turns_of(practice: Practice, column: Size) -> List<Fact> {
-  proved require are_in_order(practice.sessions) and column < practice.measures.size
-  claim every fact in result { is_in_log(practice, fact) }
-  claim has_every_turn(practice, result, column)
+fn turns_of(footage: Footage, column: Size) -> List<Fact> {
+  proved require column < footage.tracks.size
+  claim every fact in result { is_in_log(footage, fact) }
+  claim has_every_turn(footage, result, column)
 
-  turning_points.turns(standings_of(practice.measures[column])).map(streak => Fact {
+  turning_points.turns(standings_of(footage.tracks[column].measure)).map(streak => Fact {
     at: streak.start,
-    event: :turn(column, streak, covers_month(practice.sessions, streak)),
+    event: :turn(column, streak, footage.by is none and covers_month(footage.log.sessions, streak)),
   })
 }
 
-// Returns every turning point. Those of one session are in the order that its card gives them.
-pub fn find(practice: Practice, settled: [Settled]) -> List<Fact> {
-  proved require are_in_order(practice.sessions) and settling.is_ranking(practice.measures, settled)
-  claim every fact in result { is_in_log(practice, fact) }
+// Returns every turning point. Those of one frame are in the order that its card gives them.
+pub fn find(footage: Footage, settled: [Settled]) -> List<Fact> {
+  proved require settling.is_ranking(footage.tracks, settled)
+  claim every fact in result { is_in_log(footage, fact) }
 
   // None is left out.
-  claim every at in 0..practice.sessions.size {
-    if turning_points.is_pause(
-      practice.sessions,
-      at,
-      turning_points.gap_before(practice.sessions, at),
-    ) {
-      any fact in result { fact.at == at and fact.event is :quiet(_) }
+  spec sessions = footage.log.sessions
+  claim every at in 0..sessions.size {
+    if turning_points.is_pause(sessions, at, turning_points.gap_before(sessions, at)) {
+      any fact in result { fact.event is :quiet(pause) and pause.ends_at == at }
     }
   }
 
-  claim every column in 0..practice.measures.size { has_every_turn(practice, result, column) }
-  claim every at in 0..practice.sessions.size {
-    if practice.measures.size > 1 and turning_points.is_first_full_match(practice, at) {
+  claim every column in 0..footage.tracks.size { has_every_turn(footage, result, column) }
+  claim every at in 0..footage.frames.size {
+    if footage.tracks.size > 1 and turning_points.is_first_full_match(footage, at) {
       any fact in result { fact.at == at and fact.event is :full_match }
     }
   }
@@ -137,22 +136,23 @@ pub fn find(practice: Practice, settled: [Settled]) -> List<Fact> {
     any fact in result { fact.event is :own_place(_) }
   }
 
-  pauses = turning_points.pauses(practice.sessions)
-  var found = pauses.map(pause => Fact { at: pause.ends_at, event: :quiet(pause.days) })
-  for column in 0..practice.measures.size {
-    invariant every done in 0..column { has_every_turn(practice, found, done) }
+  pauses = turning_points.pauses(footage.log.sessions)
+  var found =
+    pauses.map(pause => Fact { at: footage.frame_of(pause.ends_at), event: :quiet(pause) })
+  for column in 0..footage.tracks.size {
+    invariant every done in 0..column { has_every_turn(footage, found, done) }
 
-    found += turns_of(practice, column)
+    found += turns_of(footage, column)
   }
 
   // With one pleat, this would only be a card for one good day.
-  if practice.measures.size > 1 and turning_points.first_full_match(practice) is some(at) {
+  if footage.tracks.size > 1 and turning_points.first_full_match(footage) is some(at) {
     found.push(Fact { at, event: :full_match })
   }
 
   if settled.first() is some(first) {
     at = first.steady_at()
-    found.push(Fact { at, event: :own_place(spread_until(practice.measures, first, at + 1)) })
+    found.push(Fact { at, event: :own_place(spread_until(footage.tracks, first, at + 1)) })
   }
 
   found

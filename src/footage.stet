@@ -12,13 +12,16 @@ pub data Frame { start: Size, end: Size } where start < end
 pub data Track { measure: Measure, logged: List<List<Amount>> }
   where logged.size == measure.readings.size
 
+// The number of frames.
+pub fn Track.size(self) -> Size { @measure.readings.size }
+
 // `by` is none if each session has a frame of its own.
 pub type Footage {
   pub readonly log: Practice,
   pub readonly by: Period?,
   pub readonly frames: List<Frame>,
   pub readonly tracks: List<Track>,
-} where not tracks.is_empty(), every track in tracks { track.measure.readings.size == frames.size }
+} where not tracks.is_empty(), every track in tracks { track.size() == frames.size }
   claim are_in_order(@log.sessions) and are_end_to_end(@frames, @log.sessions.size)
   claim every frame in @frames { is_whole_period(@log.sessions, @by, frame) }
   claim if @by is none {
@@ -104,6 +107,14 @@ pub fn Footage.new(take log: Practice, by: Period?) -> Footage {
   frames = cut(log.sessions, by)
   tracks = log.measures.map(measure => Track(measure, frames))
   Footage { log, by, frames, tracks }
+}
+
+// The position of the frame that holds a session.
+pub fn Footage.frame_of(self, session: Size) -> Size {
+  proved require session < @log.sessions.size
+  claim result < @frames.size and @frames[result].start <= session < @frames[result].end
+
+  @frames.partition_point(frame => frame.end <= session)
 }
 
 // The date of a frame's first session.

@@ -37,6 +37,11 @@ test "a frame has the typical one of its readings, with blanks left out" {
   expect slips.measure.readings == [6, none, 1]
 }
 
+test "each session is found in its own frame" {
+  footage = Footage(log_file.parse(winter), :week)
+  expect List.filled_by(6, session => footage.frame_of(session)) == [0, 1, 1, 1, 2, 2]
+}
+
 test "a frame's note is its last that isn't blank" {
   footage = Footage(log_file.parse(winter), :week)
   expect footage.note(0) is none and footage.note(1) == "Warmer now."

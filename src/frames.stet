@@ -3,8 +3,9 @@ import unicode
 import ./cards { Statement }
 import ./dumpling { Pleat, Shape }
 import ./film { Film }
+import ./footage { Footage }
 import ./ink { Ink, Line }
-import ./practice { Amount, Measure, Number, Practice, date_text, number_text }
+import ./practice { Amount, Measure, Number, date_text, number_text }
 import ./scale { Scale }
 import ./settling
 
@@ -33,19 +34,19 @@ fn columns_needed(measure: Measure, scale: Scale) -> Int {
   widest + 1
 }
 
-// Each pleat has the scale that its whole column of the log gives it.
-pub spec fn Stage.is_for(self, practice: Practice) -> Bool {
-  @scales.size == practice.measures.size
-    and every at, measure in practice.measures { @scales[at] == scale.for_measure(measure) }
+// Each pleat has the scale that all of its frames give it.
+pub spec fn Stage.is_for(self, footage: Footage) -> Bool {
+  @scales.size == footage.tracks.size
+    and every at, track in footage.tracks { @scales[at] == scale.for_measure(track.measure) }
 }
 
-pub fn Stage.new(practice: Practice) -> Stage {
-  claim result.is_for(practice)
+pub fn Stage.new(footage: Footage) -> Stage {
+  claim result.is_for(footage)
 
-  scales = practice.measures.map(measure => scale.for_measure(measure))
+  scales = footage.tracks.map(track => scale.for_measure(track.measure))
   var pleat_columns = max(min_pleat_columns, min_dumpling_columns / scales.size)
-  for at, measure in practice.measures {
-    pleat_columns = max(pleat_columns, columns_needed(measure, scales[at]))
+  for at, track in footage.tracks {
+    pleat_columns = max(pleat_columns, columns_needed(track.measure, scales[at]))
   }
 
   shape = Shape { pleat_count: scales.size, pleat_columns }
@@ -74,8 +75,8 @@ fn miss(measure: Measure, reading: Amount) -> Number {
   (Number(reading) - measure.target.example).abs()
 }
 
-fn comparison(measure: Measure, reading: Amount?) -> Text {
-  value = reading else return "measured"
+fn comparison(measure: Measure, at: Size) -> Text {
+  value = measure.readings[at] else return "measured"
   if measure.target.standing(value) == :matched { return "matches" }
 
   arrow = if value > measure.target.example { "▲" } else { "▼" }
@@ -83,21 +84,21 @@ fn comparison(measure: Measure, reading: Amount?) -> Text {
 }
 
 // `warm` is the position of the pleat that has the warm color in this frame.
-pub fn Stage.session_frame(self, practice: Practice, at: Size, warm: Size?) -> List<Line> {
+pub fn Stage.frame(self, footage: Footage, at: Size, warm: Size?) -> List<Line> {
   proved require if warm is some(pleat) {
-    pleat < practice.measures.size and settling.is_steady(practice.measures[pleat], at)
+    pleat < footage.tracks.size and settling.is_steady(footage.tracks[pleat], at)
   }
 
   // It's the right pleat, and it's only none if no pleat should be warm.
-  proved require every pleat in 0..practice.measures.size {
-    (warm == pleat) == settling.is_warm(practice.measures, pleat, at)
+  proved require every pleat in 0..footage.tracks.size {
+    (warm == pleat) == settling.is_warm(footage.tracks, pleat, at)
   }
 
   // Each pleat is drawn at its own reading's height, and only the warm one in the warm ink.
-  proved require @is_for(practice)
+  proved require @is_for(footage)
   claim before dumpling.draw(_, drawn, belly_ink) {
-    belly_ink != :warm and drawn.size == practice.measures.size and every column, pleat in drawn {
-      measure = practice.measures[column]
+    belly_ink != :warm and drawn.size == footage.tracks.size and every column, pleat in drawn {
+      measure = footage.tracks[column].measure
       (pleat.ink == :warm) == (warm == column)
         and if measure.readings[at] is some(reading) {
           pleat.rise == scale.for_measure(measure).rise(reading)
@@ -109,36 +110,37 @@ pub fn Stage.session_frame(self, practice: Practice, at: Size, warm: Size?) -> L
 
   claim dumpling.draw.calls.size == 1
 
-  session = practice.sessions[at]
-  measures = practice.measures
-  pleats = List.filled_by(measures.size, column => Pleat {
-    rise: measures[column].readings[at].map(reading => @scales[column].rise(reading)),
+  tracks = footage.tracks
+  pleats = List.filled_by(tracks.size, column => Pleat {
+    rise: tracks[column].measure.readings[at].map(reading => @scales[column].rise(reading)),
     ink: if warm == column { :warm } else { :sepia },
   })
 
-  values = measures.map(measure => {
-    if measure.readings[at] is some(reading) { measure.with_unit(reading) } else { "not" }
+  values = tracks.map(track => {
+    if track.measure.readings[at] is some(reading) {
+      track.measure.with_unit(reading)
+    } else {
+      "not"
+    }
   })
 
-  var lines: List<Line> = [@heading("No. {at + 1}", date_text(session.date))]
+  var lines: List<Line> = [@heading("No. {at + 1}", date_text(footage.date(at)))]
   lines += dumpling.draw(@shape, pleats, :sepia)
-  lines += @labels(pleats, measures.map(measure => measure.name))
+  lines += @labels(pleats, tracks.map(track => track.measure.name))
   lines += @labels(pleats, values)
-  lines += @labels(pleats, measures.map(measure => comparison(measure, measure.readings[at])))
+  lines += @labels(pleats, tracks.map(track => comparison(track.measure, at)))
 
   // This picks the warm pleat out where there's no color.
   marks: List<Text> = pleats.map(pleat => if pleat.ink == :warm { "◆ steady" } else { "" })
   if warm is not none { lines += @labels(pleats, marks) }
-  if not session.note.is_empty() {
-    lines += [Line {}] + @film.paragraph(:paper, "“{session.note}”")
-  }
+  if footage.note(at) is some(note) { lines += [Line {}] + @film.paragraph(:paper, "“{note}”") }
 
   lines
 }
 
 // Shows the example by itself, with the key to the scales.
-pub fn Stage.example_frame(self, practice: Practice) -> List<Line> {
-  measures = practice.measures
+pub fn Stage.example_frame(self, footage: Footage) -> List<Line> {
+  measures = footage.log.measures
   pleats = List.filled(measures.size, Pleat { rise: 0, ink: :silver })
   per_row = List.filled_by(measures.size, at => measures[at].with_unit(@scales[at].per_row))
 

@@ -7,6 +7,7 @@ import io
 import system
 import tasks
 import terminal
+import ./footage { Footage }
 import ./log_file
 import ./reel
 
@@ -66,7 +67,7 @@ fn main() -> u8 {
   }
 
   palette = options.color.palette()
-  reel.play(practice, lines => {
+  reel.play(Footage(practice, none), lines => {
     for line in lines { Console.print(line.render(palette)) }
     if options.pause is some(pause) { _ = tasks.sleep(pause) }
   })

@@ -15,7 +15,7 @@ pub data Measure {
   unit: Text = "",
   target: Target,
   card_words: Text? = none,  // What a card says when this measure comes to match.
-  readings: List<Amount?>,   // One for each session. It's none if the cell was left blank.
+  readings: List<Amount?>,   // One for each session, or in a Track, each frame. A blank is none.
 }
 
 pub data Session { date: time.Date, note: Text = "" }
@@ -51,7 +51,7 @@ pub fn Target.standing(self, reading: Amount?) -> Standing {
   if (value.units - @example.units).abs() <= @margin.units { :matched } else { :missed }
 }
 
-pub fn Measure.standing(self, session: Size) -> Standing { @target.standing(@readings[session]) }
+pub fn Measure.standing(self, at: Size) -> Standing { @target.standing(@readings[at]) }
 
 pub fn number_text(number: Number) -> Text { number.text().without_trailing_zeros() }
 

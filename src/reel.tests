@@ -8,7 +8,7 @@ import ./practice { Amount, Number }
 fn frames_of(log: Str) -> List<List<Line>> {
   practice = log_file.parse(log) catch e { panic("the log has a mistake: {e.message}") }
   var all = List<List<Line>>()
-  play(practice, frame => all.push(copy frame))
+  play(Footage(practice, none), frame => all.push(copy frame))
   all
 }
 

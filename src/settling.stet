@@ -1,5 +1,6 @@
 // Decides whether a pleat has settled in a place of its own, which is what earns the warm color.
-import ./practice { Amount, Measure, Target }
+import ./footage { Track }
+import ./practice { Amount }
 
 const frames_to_settle = 5
 const readings_to_compare = 10
@@ -9,7 +10,8 @@ const readings_to_compare = 10
 
 // From the frame `since` to the end of the reel, each reading is there, is outside the example's
 // margin, and is within one margin of each of the others.
-spec fn stays_apart(target: Target, readings: [Amount?], since: Int) -> Bool {
+spec fn stays_apart(track: Track, since: Int) -> Bool {
+  (target, readings) = (track.measure.target, track.measure.readings)
   0 <= since <= readings.size and every i in since..readings.size {
     readings[i] is some(a)
       and (a.units - target.example.units).abs() > target.margin.units
@@ -20,11 +22,10 @@ spec fn stays_apart(target: Target, readings: [Amount?], since: Int) -> Bool {
 }
 
 // The closing run is the longest that stays apart.
-spec fn closing_run_start(target: Target, readings: [Amount?]) -> Int {
-  claim 0 <= result <= readings.size
+spec fn closing_run_start(track: Track) -> Int {
+  claim 0 <= result <= track.size()
 
-  range_list(0, readings.size).find_where(since => stays_apart(target, readings, since))
-    else readings.size
+  range_list(0, track.size()).find_where(since => stays_apart(track, since)) else track.size()
 }
 
 // Of the pairs that the first `count` values make with later ones, how many more rise than fall.
@@ -50,44 +51,43 @@ spec fn rests(readings: [Amount?], run_start: Int, frame: Int) -> Bool {
 }
 
 // The measure is at rest in this frame and in every later one. Nothing else may be called steady.
-pub spec fn is_steady(measure: Measure, frame: Int) -> Bool {
+pub spec fn is_steady(track: Track, frame: Int) -> Bool {
   opaque
-  start = closing_run_start(measure.target, measure.readings)
-  0 <= frame < measure.readings.size
-    and every later in frame..measure.readings.size { rests(measure.readings, start, later) }
+  start = closing_run_start(track)
+  0 <= frame < track.size()
+    and every later in frame..track.size() { rests(track.measure.readings, start, later) }
 }
 
 // The first frame in which the measure is steady, if it has settled.
-pub spec fn steady_from(measure: Measure) -> Int? {
+pub spec fn steady_from(track: Track) -> Int? {
   opaque
 
-  claim every frame in 0..measure.readings.size {
-    is_steady(measure, frame) == (result is some(first) and first <= frame)
+  claim every frame in 0..track.size() {
+    is_steady(track, frame) == (result is some(first) and first <= frame)
   }
 
-  claim if result is some(first) { 0 <= first < measure.readings.size }
+  claim if result is some(first) { 0 <= first < track.size() }
 
-  range_list(0, measure.readings.size).find_where(frame => is_steady(measure, frame))
+  range_list(0, track.size()).find_where(frame => is_steady(track, frame))
 }
 
 // The pleat is steady by this frame, no other was steady sooner, and none to its left as soon.
-pub spec fn is_warm(measures: [Measure], pleat: Int, frame: Int) -> Bool {
-  0 <= pleat < measures.size
-    and steady_from(measures[pleat]) is some(first)
+pub spec fn is_warm(tracks: [Track], pleat: Int, frame: Int) -> Bool {
+  0 <= pleat < tracks.size
+    and steady_from(tracks[pleat]) is some(first)
     and first <= frame
-    and every other, measure in measures {
-      if steady_from(measure) is some(rival) {
-        first < rival or (first == rival and pleat <= other)
-      }
+    and every other, track in tracks {
+      if steady_from(track) is some(rival) { first < rival or (first == rival and pleat <= other) }
     }
 }
 
 // Returns the first frame from which the readings stay apart.
-fn start_of_last_plateau(target: Target, readings: [Amount?]) -> Size {
-  claim stays_apart(target, readings, result)
-  claim result == 0 or not stays_apart(target, readings, result - 1)
-  claim result == closing_run_start(target, readings)
+fn start_of_last_plateau(track: Track) -> Size {
+  claim stays_apart(track, result)
+  claim result == 0 or not stays_apart(track, result - 1)
+  claim result == closing_run_start(track)
 
+  (target, readings) = (track.measure.target, track.measure.readings)
   some(some(last)) = readings.last() else return readings.size
   var low = last, high = last
   for at in reverse 0..readings.size {
@@ -156,24 +156,22 @@ fn is_at_rest(readings: [Amount?], plateau_start: Size, frame: Size) -> Bool {
 
 // If a measure is at rest in the last frame, returns the frame that its cards count from.
 // That's four before its final unbroken rest began.
-fn settled_since(measure: Measure) -> Size? {
-  claim if result is some(since) {
-    since + 5 <= measure.readings.size and stays_apart(measure.target, measure.readings, since)
-  }
+fn settled_since(track: Track) -> Size? {
+  claim if result is some(since) { since + 5 <= track.size() and stays_apart(track, since) }
 
   // It's steady in all of its final rest, and nowhere else.
-  claim every frame in 0..measure.readings.size {
-    is_steady(measure, frame) == (result is some(since) and frame >= since + 4)
+  claim every frame in 0..track.size() {
+    is_steady(track, frame) == (result is some(since) and frame >= since + 4)
   }
 
   claim if result is some(since) {
-    steady_from(measure) == since + 4
+    steady_from(track) == since + 4
   } else {
-    steady_from(measure) is none
+    steady_from(track) is none
   }
 
-  readings = measure.readings
-  plateau_start = start_of_last_plateau(measure.target, readings)
+  readings = track.measure.readings
+  plateau_start = start_of_last_plateau(track)
   var rest_start = readings.size
   while rest_start > 0 and is_at_rest(readings, plateau_start, rest_start - 1) {
     invariant every frame in rest_start..readings.size { rests(readings, plateau_start, frame) }
@@ -184,25 +182,25 @@ fn settled_since(measure: Measure) -> Size? {
   if rest_start == readings.size { none } else { rest_start - (frames_to_settle - 1) }
 }
 
-// `measure` is a position in the log's measures.
+// `measure` is a position in the log's measures, and in the footage's tracks.
 pub data Settled { measure: Size, since: Size }
 
 // The first frame of the final rest, which is the fifth that the cards count.
 pub fn Settled.steady_at(self) -> Size { @since + frames_to_settle - 1 }
 
 // The measure is first steady four frames after `since`, and stays apart from `since` on.
-pub spec fn has_settled(measures: [Measure], one: Settled) -> Bool {
-  one.measure < measures.size
-    and steady_from(measures[one.measure]) == one.since + 4
-    and stays_apart(measures[one.measure].target, measures[one.measure].readings, one.since)
+pub spec fn has_settled(tracks: [Track], one: Settled) -> Bool {
+  one.measure < tracks.size
+    and steady_from(tracks[one.measure]) == one.since + 4
+    and stays_apart(tracks[one.measure], one.since)
 }
 
 // These are all of the measures that have settled, each with its first steady frame. They're in
 // order of that frame, and then from left to right.
-pub spec fn is_ranking(measures: [Measure], settled: [Settled]) -> Bool {
-  (every one in settled { has_settled(measures, one) })
-    and (every at, measure in measures {
-      if steady_from(measure) is not none {
+pub spec fn is_ranking(tracks: [Track], settled: [Settled]) -> Bool {
+  (every one in settled { has_settled(tracks, one) })
+    and (every at, track in tracks {
+      if steady_from(track) is not none {
         any one in settled { one.measure == at }
       }
     })
@@ -215,29 +213,29 @@ pub spec fn is_ranking(measures: [Measure], settled: [Settled]) -> Bool {
 }
 
 // Returns the measures that have settled, with the one that did so first at the front.
-pub fn find(measures: [Measure]) -> List<Settled> {
+pub fn find(tracks: [Track]) -> List<Settled> {
   claim every settled in result {
-    settled.measure < measures.size and settled_since(measures[settled.measure]) == settled.since
+    settled.measure < tracks.size and settled_since(tracks[settled.measure]) == settled.since
   }
 
-  claim is_ranking(measures, result)
+  claim is_ranking(tracks, result)
 
   // No measure that has settled is left out.
-  claim every at, measure in measures {
-    if is_steady(measure, measure.readings.size - 1) {
+  claim every at, track in tracks {
+    if is_steady(track, track.size() - 1) {
       any settled in result { settled.measure == at }
     }
   }
 
   var found = List<Settled>()
-  for at, measure in measures {
-    invariant every one in found { one.measure < at and has_settled(measures, one) }
+  for at, track in tracks {
+    invariant every one in found { one.measure < at and has_settled(tracks, one) }
 
     invariant every j in 0..found.size {
       every i in 0..j { found[i].measure < found[j].measure }
     }
 
-    if settled_since(measure) is some(since) { found.push(Settled { measure: at, since }) }
+    if settled_since(track) is some(since) { found.push(Settled { measure: at, since }) }
   }
 
   found.sorted_by(settled => settled.since)
@@ -245,16 +243,16 @@ pub fn find(measures: [Measure]) -> List<Settled> {
 
 // Nobody is told that a part is their own when it ended up matching the example, wasn't measured at
 // the end, or was swinging from too tall to too low.
-pub proof fn is_really_different(measure: Measure) {
-  require settled_since(measure) is not none
+pub proof fn is_really_different(track: Track) {
+  require settled_since(track) is not none
 
-  spec size = measure.readings.size
-  spec (example, margin) = (measure.target.example.units, measure.target.margin.units)
+  spec size = track.size()
+  spec (example, margin) = (track.measure.target.example.units, track.measure.target.margin.units)
   claim size >= 5
   claim (every at in size - 5..size {
-    measure.readings[at] is some(a) and a.units > example + margin
+    track.measure.readings[at] is some(a) and a.units > example + margin
   })
     or every at in size - 5..size {
-      measure.readings[at] is some(a) and a.units < example - margin
+      track.measure.readings[at] is some(a) and a.units < example - margin
     }
 }

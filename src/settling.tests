@@ -1,6 +1,11 @@
-// The example is 14, give or take 1.
-fn thumb(readings: List<Amount?>) -> Measure {
-  Measure { name: "thumb", target: Target { example: 14, margin: 1 }, readings }
+import ./practice { Measure, Target }
+
+// The example is 14, give or take 1. Each reading has a frame to itself.
+fn thumb(readings: List<Amount?>) -> Track {
+  Track {
+    measure: Measure { name: "thumb", target: Target { example: 14, margin: 1 }, readings },
+    logged: readings.map(reading => [reading].filter_map(value => value)),
+  }
 }
 
 test "five close readings away from the example have settled" {

@@ -1,6 +1,7 @@
 // Finds the moments in a log that deserve a title card.
 import time
-import ./practice { Practice, Session, Standing, are_in_order }
+import ./footage { Footage }
+import ./practice { Session, Standing, are_in_order }
 
 // One good day isn't a turning point. It takes this many frames in a row.
 const frames_to_turn = 3
@@ -104,27 +105,28 @@ pub fn turns(standings: [Standing]) -> List<Streak> {
   found
 }
 
-spec fn all_match(practice: Practice, at: Int) -> Bool {
-  0 <= at < practice.sessions.size and every measure in practice.measures {
+spec fn all_match(footage: Footage, at: Int) -> Bool {
+  0 <= at < footage.frames.size and every track in footage.tracks {
+    measure = track.measure
     measure.readings[at] is some(value)
       and (value.units - measure.target.example.units).abs() <= measure.target.margin.units
   }
 }
 
-pub spec fn is_first_full_match(practice: Practice, at: Int) -> Bool {
-  all_match(practice, at) and every earlier in 0..at { not all_match(practice, earlier) }
+pub spec fn is_first_full_match(footage: Footage, at: Int) -> Bool {
+  all_match(footage, at) and every earlier in 0..at { not all_match(footage, earlier) }
 }
 
-// Returns the first session in which every measure matched.
-pub fn first_full_match(practice: Practice) -> Size? {
+// Returns the first frame in which every measure matched.
+pub fn first_full_match(footage: Footage) -> Size? {
   claim if result is some(at) {
-    is_first_full_match(practice, at)
+    is_first_full_match(footage, at)
   } else {
-    every at in 0..practice.sessions.size { not all_match(practice, at) }
+    every at in 0..footage.frames.size { not all_match(footage, at) }
   }
 
-  for at in 0..practice.sessions.size {
-    if practice.measures.all(measure => measure.standing(at) == :matched) { return at }
+  for at in 0..footage.frames.size {
+    if footage.tracks.all(track => track.measure.standing(at) == :matched) { return at }
   }
 
   none
