@@ -1,6 +1,7 @@
 // Decides whether a pleat has settled in a place of its own, which is what earns the warm color.
 import ./footage { Track }
-import ./practice { Amount }
+import ./practice { Amount, Target }
+import ./typical
 
 const frames_to_settle = 5
 const readings_to_compare = 10
@@ -9,12 +10,14 @@ const readings_to_compare = 10
 // so that a slip in the code can't change the rule too.
 
 // From the frame `since` to the end of the reel, each reading is there, is outside the example's
-// margin, and is within one margin of each of the others.
+// margin, and is within one margin of each of the others, and of most that were logged in its
+// frame.
 spec fn stays_apart(track: Track, since: Int) -> Bool {
   (target, readings) = (track.measure.target, track.measure.readings)
   0 <= since <= readings.size and every i in since..readings.size {
     readings[i] is some(a)
       and (a.units - target.example.units).abs() > target.margin.units
+      and typical.most_are_near(target, track.logged[i], a)
       and every j in since..readings.size {
         readings[j] is some(b) and a.units - b.units <= target.margin.units
       }
@@ -81,6 +84,14 @@ pub spec fn is_warm(tracks: [Track], pleat: Int, frame: Int) -> Bool {
     }
 }
 
+// A frame's typical reading can hold still while the rest swing, as between 100 and 140.
+fn is_scattered(target: Target, logged: [Amount], center: Amount) -> Bool {
+  claim result != typical.most_are_near(target, logged, center)
+
+  near = logged.count(value => (value.units - center.units).abs() <= target.margin.units)
+  2 * near <= logged.size
+}
+
 // Returns the first frame from which the readings stay apart.
 fn start_of_last_plateau(track: Track) -> Size {
   claim stays_apart(track, result)
@@ -92,13 +103,18 @@ fn start_of_last_plateau(track: Track) -> Size {
   var low = last, high = last
   for at in reverse 0..readings.size {
     invariant every i in at..readings.size {
-      readings[i] is some(value) and low <= value <= high and target.standing(value) == :missed
+      readings[i] is some(value)
+        and low <= value <= high
+        and target.standing(value) == :missed
+        and typical.most_are_near(target, track.logged[i], value)
     }
 
     invariant any i in min(at, readings.size - 1)..readings.size { readings[i] == low }
     invariant any i in min(at, readings.size - 1)..readings.size { readings[i] == high }
 
     value = readings[at] else return at + 1
+    if is_scattered(target, track.logged[at], value) { return at + 1 }
+
     low = min(low, value)
     high = max(high, value)
     if target.standing(value) == :matched or high.units - low.units > target.margin.units {

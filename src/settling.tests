@@ -1,4 +1,4 @@
-import ./practice { Measure, Target }
+import ./practice { Measure }
 
 // The example is 14, give or take 1. Each reading has a frame to itself.
 fn thumb(readings: List<Amount?>) -> Track {
@@ -48,4 +48,27 @@ test "the measure that settled first comes first, and ties keep their order" {
   early = thumb([9, 9, 9, 9, 9, 9])
   expect find([late, early, thumb([14, 14, 14, 14, 14, 14]), early]).map(settled => settled.measure)
     == [1, 3, 0]
+}
+
+// Each frame has several readings, toward 120 with a margin of 6.
+fn tempo(logged: List<List<Amount>>) -> Track {
+  target = Target { example: 120, margin: 6 }
+  readings = logged.map(values => typical.of(target, values))
+  Track { measure: Measure { name: "tempo", target, readings }, logged }
+}
+
+test "frames settle if more than half of each one's readings are near its typical one" {
+  frame: List<Amount> = each([100, 106, 80], [100, 94, 119], [100, 100, 100, 140])
+  expect settled_since(tempo(List.filled(5, frame))) == 0
+}
+
+test "frames whose readings swing never settle, though their typical ones hold still" {
+  frame: List<Amount> = each([100, 140], [100, 106.000001, 80], [100, 100, 140, 140])
+  expect settled_since(tempo(List.filled(5, frame))) is none
+}
+
+test "one scattered frame starts the closing run again" {
+  level: List<List<Amount>> = List.filled(5, [100])
+  expect settled_since(tempo(level + [[100, 119]] + level)) == 6
+  expect settled_since(tempo(level + [[100, 119]] + level[1..])) is none
 }
