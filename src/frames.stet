@@ -3,7 +3,7 @@ import unicode
 import ./cards { Statement }
 import ./dumpling { Pleat, Shape }
 import ./film { Film }
-import ./footage { Footage }
+import ./footage { Footage, Track }
 import ./ink { Ink, Line }
 import ./practice { Amount, Measure, Number, date_text, number_text }
 import ./scale { Scale }
@@ -83,6 +83,22 @@ fn comparison(measure: Measure, at: Size) -> Text {
   "{arrow} {number_text(miss(measure, value))}"
 }
 
+// As in "4 of 7 matched".
+fn tally(track: Track, at: Size) -> Text {
+  logged = track.logged[at]
+  matched = logged.count(reading => track.measure.target.standing(reading) == :matched)
+  if logged.is_empty() { "" } else { "{matched} of {logged.size} matched" }
+}
+
+fn Stage.frame_heading(self, footage: Footage, at: Size) -> Line {
+  (frame, date) = (footage.frames[at], footage.date(at))
+  (first, last) = (frame.start + 1, frame.end)
+  @heading(
+    if first == last { "No. {first}" } else { "No. {first} to {last}" },
+    if footage.by is some(period) { period.heading(date) } else { date_text(date) },
+  )
+}
+
 // `warm` is the position of the pleat that has the warm color in this frame.
 pub fn Stage.frame(self, footage: Footage, at: Size, warm: Size?) -> List<Line> {
   proved require if warm is some(pleat) {
@@ -124,11 +140,14 @@ pub fn Stage.frame(self, footage: Footage, at: Size, warm: Size?) -> List<Line> 
     }
   })
 
-  var lines: List<Line> = [@heading("No. {at + 1}", date_text(footage.date(at)))]
+  var lines: List<Line> = [@frame_heading(footage, at)]
   lines += dumpling.draw(@shape, pleats, :sepia)
   lines += @labels(pleats, tracks.map(track => track.measure.name))
   lines += @labels(pleats, values)
   lines += @labels(pleats, tracks.map(track => comparison(track.measure, at)))
+  if footage.by is not none {
+    lines += @labels(pleats, tracks.map(track => tally(track, at)))
+  }
 
   // This picks the warm pleat out where there's no color.
   marks: List<Text> = pleats.map(pleat => if pleat.ink == :warm { "◆ steady" } else { "" })

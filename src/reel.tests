@@ -3,12 +3,13 @@ import time
 import unicode
 import ./ink { Ink }
 import ./log_file
+import ./period { Period }
 import ./practice { Amount, Number }
 
-fn frames_of(log: Str) -> List<List<Line>> {
+fn frames_of(log: Str, by: Period? = none) -> List<List<Line>> {
   practice = log_file.parse(log) catch e { panic("the log has a mistake: {e.message}") }
   var all = List<List<Line>>()
-  play(Footage(practice, none), frame => all.push(copy frame))
+  play(Footage(practice, by), frame => all.push(copy frame))
   all
 }
 
@@ -31,8 +32,8 @@ fn words_in(frame: [Line]) -> Text {
   text.words().list().join(" ")
 }
 
-fn session_frames(log: Str) -> List<List<Line>> {
-  frames_of(log).filter(frame => words_in(frame).starts_with("No. "))
+fn session_frames(log: Str, by: Period? = none) -> List<List<Line>> {
+  frames_of(log, by).filter(frame => words_in(frame).starts_with("No. "))
 }
 
 const scales_log = """
@@ -227,8 +228,8 @@ test "printed heights are true for the largest and the smallest numbers" {
   check_heights(columns[each(0..3)..])
 }
 
-fn check_edges(log: Str) {
-  lines = frames_of(log).join([])
+fn check_edges(log: Str, by: Period? = none) {
+  lines = frames_of(log, by).join([])
   width = unicode.display_width(lines[0].plain())
   expect lines.all(line => unicode.display_width(line.plain()) == width)
 }
@@ -606,4 +607,72 @@ test "no slip of one character loses a row, or changes another row's numbers" {
   }
 
   expect session_frames(slipped).map(frame => shown_in(frame)) == logged_in(slipped, 2)
+}
+
+const evenings = """
+  date, tempo (bpm), note
+  example, 120
+  2026-03-01, 100, Cold hands.
+  2026-03-01, 101
+  2026-03-01, 100, Warmer now.
+  2026-03-01, 99
+  2026-03-01, 100
+  2026-03-02, 130
+  2026-03-02, 110
+  2026-03-03, 100
+  2026-03-03, 118
+  2026-03-04, 126
+  2026-03-04, 90
+  2026-03-04, 119
+  """
+
+test "a day's frame numbers its sessions, and has their typical reading, tally and last note" {
+  expect session_frames(evenings, :day).map(frame => words_in(frame)) == [
+    "No. 1 to 5 1 March 2026 tempo 100 bpm ▼ 20 0 of 5 matched “Warmer now.”",
+    "No. 6 to 7 2 March 2026 tempo 130 bpm ▲ 10 0 of 2 matched",
+    "No. 8 to 9 3 March 2026 tempo 100 bpm ▼ 20 1 of 2 matched",
+    "No. 10 to 12 4 March 2026 tempo 126 bpm matches 2 of 3 matched",
+  ]
+}
+
+const new_year = """
+  date, tempo (bpm), slips
+  example, 120, 0
+  2027-01-11, 112, 1
+  2026-12-27, 90, 6
+  2027-01-03, 104,
+  2026-12-28, 100,
+  2026-12-31, 1200,
+  2027-01-17, , 0
+  """
+
+test "a week's frame is named for its Monday, and a pleat that's not measured has no tally" {
+  expect session_frames(new_year, :week).map(frame => words_in(frame)) == [
+    "No. 1 Week of 21 December 2026 tempo slips 90 bpm 6 ▼ 30 ▲ 6 0 of 1 matched 0 of 1 matched",
+    "No. 2 to 4 Week of 28 December 2026 tempo slips 100 bpm not ▼ 20 measured 0 of 3 matched",
+    "No. 5 to 6 Week of 11 January 2027 tempo slips 112 bpm 1 ▼ 8 ▲ 1 0 of 1 matched 1 of 2 matched",
+  ]
+}
+
+// The lines that have some of a dumpling in them, without their grain.
+fn pictures(frames: [List<Line>]) -> List<Text> {
+  frames.join([])
+    .map(line => line.runs.filter(run => run.ink != :shadow).map(run => run.text).join(""))
+    .filter(text => text.char_list().any(c => c is '\u{2801}'..='\u{28ff}'))
+}
+
+test "a wild reading that isn't typical changes no scale, width or height" {
+  wild = new_year.replace("1200", each("1200", "999999999.999999"))
+  expect words_in(frames_of(wild, :week)[1]).ends_with("stands for 20 bpm 2")
+
+  only_typical =
+    "date,tempo (bpm),slips\nexample,120,0\n2026-12-27,90,6\n2026-12-28,100,\n2027-01-11,112,1"
+  expect pictures(frames_of(wild, :week)) == pictures(frames_of(only_typical))
+}
+
+test "a tally wraps under a narrow pleat" {
+  log = "date,a,b,c,d,e\nexample,0,0,0,0,0\n2026-03-01,0,1,,1,1\n2026-03-02,0,0,,1,"
+  rows = session_frames(log, :month)[0].map(line => words_in([line])).filter(row => row != "")
+  expect rows.last_items(2) == ["2 of 2 1 of 2 0 of 2 0 of 1", "matched matched matched matched"]
+  check_edges(log, each(Period.all))
 }
