@@ -20,7 +20,8 @@ pub fn opening(footage: Footage) -> List<Statement> {
     "from {date_text(first.date)} to {date_text(last.date)}"
   }
 
-  [title, Statement { words: "{count}, {span}" }]
+  basis = footage.by.map(period => "the typical reading of each {period.name}") else ""
+  [title, Statement { words: "{count}, {span}", evidence: basis }]
 }
 
 // The year is only given if the log has more than one.
@@ -31,9 +32,28 @@ fn month_text(footage: Footage, at: Size) -> Text {
   if is_one_year { month } else { "{month} {date.year}" }
 }
 
-fn day_text(footage: Footage, at: Size) -> Text {
-  "{footage.date(at).day} {month_text(footage, at)}"
+// A session's day, or all of a period.
+fn frame_text(footage: Footage, at: Size) -> Text {
+  date = footage.date(at)
+  footage.by.map(period => period.phrase(date)) else "{date.day} {month_text(footage, at)}"
 }
+
+// As in "On 8 March" or "In the week of 2 March 2026".
+fn during(footage: Footage, at: Size) -> Text {
+  preposition = if footage.by is none | some(:day) { "On" } else { "In" }
+  "{preposition} {frame_text(footage, at)}"
+}
+
+// A card about periods mustn't claim for every session what's only typical.
+fn typically(footage: Footage) -> Str {
+  if footage.by is none { "" } else { "typically " }
+}
+
+fn counted(footage: Footage) -> Str {
+  if footage.by is none { "session" } else { "frame" }
+}
+
+fn in_a_row(footage: Footage, count: Int) -> Text { "{count} {counted(footage)}s in a row" }
 
 fn turn_statement(
   footage: Footage,
@@ -59,31 +79,49 @@ fn turn_statement(
   when = if is_whole_month {
     "In {month_text(footage, turn.start)}"
   } else {
-    "On {day_text(footage, turn.start)}"
+    during(footage, turn.start)
   }
+
+  how_often = if footage.by is not none and turn.standing == :matched {
+    "more often than not, "
+  } else {
+    ""
+  }
+
+  count = in_a_row(footage, turn.end - turn.start)
 
   stop = if [".", "!", "?"].any(mark => event.ends_with(mark)) { "" } else { "." }
   Statement {
-    words: "{when}, {event}{stop}",
-    evidence: "{measure.name}: {distance} {theirs}, {turn.end - turn.start} sessions in a row",
+    words: "{when}, {how_often}{event}{stop}",
+    evidence: "{measure.name}: {typically(footage)}{distance} {theirs}, {count}",
+  }
+}
+
+fn full_match_statement(footage: Footage, at: Size) -> Statement {
+  theirs = footage.log.credits.theirs
+  (event, whole) = if footage.by is none {
+    ("every pleat matched {theirs}", "log")
+  } else {
+    ("each pleat matched {theirs} more often than not", "reel")
+  }
+
+  Statement {
+    words: "{during(footage, at)}, {event}.",
+    evidence: "for the first time in this {whole}",
   }
 }
 
 fn statement_of(footage: Footage, fact: Fact) -> Statement {
-  day = day_text(footage, fact.at)
   match fact.event {
     :quiet(pause) => Statement { words: "The log was quiet for {pause.days} days." }
     :turn(measure, streak, is_whole_month) =>
       turn_statement(footage, footage.tracks[measure].measure, streak, is_whole_month)
-    :full_match => Statement {
-      words: "On {day}, every pleat matched {footage.log.credits.theirs}.",
-      evidence: "for the first time in this log",
-    }
+    :full_match => full_match_statement(footage, fact.at)
     :own_place(spread) => {
       measure = footage.tracks[spread.measure].measure
       Statement {
-        words: "By {day}, the {measure.name} had found its own place.",
-        evidence: "{range_text(measure, spread)}, {spread.count} sessions in a row",
+        words: "By {frame_text(footage, fact.at)}, the {measure.name} had found its own place.",
+        evidence: "{range_text(footage, spread)}, {in_a_row(footage, spread.count)}",
       }
     }
   }
@@ -100,12 +138,15 @@ pub fn at_turning_points(footage: Footage, settled: [Settled]) -> List<List<Stat
   cards
 }
 
-fn range_text(measure: Measure, spread: Spread) -> Text {
-  if spread.low == spread.high {
+fn range_text(footage: Footage, spread: Spread) -> Text {
+  measure = footage.tracks[spread.measure].measure
+  range = if spread.low == spread.high {
     measure.with_unit(spread.low)
   } else {
     "{number_text(spread.low)} to {measure.with_unit(spread.high)}"
   }
+
+  "{typically(footage)}{range}"
 }
 
 fn settled_evidence(footage: Footage, settled: Settled) -> Text {
@@ -113,9 +154,10 @@ fn settled_evidence(footage: Footage, settled: Settled) -> Text {
 
   measure = footage.tracks[settled.measure].measure
   spread = facts.spread_until(footage.tracks, settled, footage.frames.size)
-  range = range_text(measure, spread)
+  range = range_text(footage, spread)
   example = measure.with_unit(measure.target.example)
-  "{measure.name}: {range} for the last {spread.count} sessions, where {footage.log.credits.theirs} was {example}"
+  stretch = "the last {spread.count} {counted(footage)}s"
+  "{measure.name}: {range} for {stretch}, where {footage.log.credits.theirs} was {example}"
 }
 
 pub fn closing(footage: Footage, settled: [Settled]) -> List<Statement> {
@@ -141,7 +183,7 @@ fn last_frame_statement(footage: Footage) -> Statement {
   blank = footage.tracks.count(track => track.measure.standing(last) == :unmeasured)
   pleats = footage.tracks.size.with_noun("pleat", "pleats")
   Statement {
-    words: "In the last session, {matched} of {pleats} matched {footage.log.credits.theirs}.",
+    words: "In the last {counted(footage)}, {matched} of {pleats} matched {footage.log.credits.theirs}.",
     evidence: if blank == 0 { "" } else { "{blank.with_noun("was", "were")} not measured" },
   }
 }

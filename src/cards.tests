@@ -1,13 +1,14 @@
 import ./log_file
+import ./period { Period }
 
-fn read(log: Str) -> Footage {
+fn read(log: Str, by: Period? = none) -> Footage {
   practice = log_file.parse(log) catch e { panic("the log has a mistake: {e.message}") }
-  Footage(practice, none)
+  Footage(practice, by)
 }
 
-// Each statement, after the number of the session that it comes before.
-fn said(log: Str) -> List<Text> {
-  footage = read(log)
+// Each statement, after the number of the frame that it comes before.
+fn said(log: Str, by: Period? = none) -> List<Text> {
+  footage = read(log, by)
   var all = List<Text>()
   for at, card in at_turning_points(footage, settling.find(footage.tracks)) {
     for statement in card {
@@ -100,6 +101,28 @@ test "each card for a settled pleat gives the range of just the sessions that it
   footage = read(log)
   expect closing(footage, settling.find(footage.tracks))[0].evidence
     == "tempo: 99 to 104 for the last 8 sessions, where the example was 120"
+}
+
+test "a card about days gives the year, and says what's typical before a margin of 0" {
+  expect said("date,slips\nexample,0\n" + daily([1, 0, 0, 0, 2, 1, 2]), :day) == [
+    "2: On 2 March 2026, more often than not, the slips matched the example. [slips: typically the same as the example, 3 frames in a row]",
+    "5: On 5 March 2026, the slips drifted from the example. [slips: typically different from the example, 3 frames in a row]",
+  ]
+}
+
+test "gaps before a month and inside it are told in order, before its frame" {
+  expect said("date,a\nexample,0\n" + daily([1, 1, 1, 1]) + "2026-04-02,1\n2026-04-30,1", :month)
+    == ["2: The log was quiet for 29 days. []", "2: The log was quiet for 28 days. []"]
+  expect said("date,a\nexample,0\n" + daily([1, 1, 1]) + "2026-03-31,1", :month)
+    == ["1: The log was quiet for 28 days. []"]
+}
+
+test "the opening card counts sessions, and says what the frames show" {
+  period = each(Period.all)
+  expect opening(read("date,a\nexample,1\n" + daily([1, 2, 3]), period))[1] == Statement {
+    words: "3 sessions, from 1 March 2026 to 3 March 2026",
+    evidence: "the typical reading of each {period.name}",
+  }
 }
 
 type Gap = Int where 0 <= it <= 25

@@ -351,9 +351,9 @@ fn tempo_log(tempos: [Int]) -> Text {
 }
 
 // In order, every card after the opening one, and each frame that's warm or marked steady.
-fn cards_and_warmth(log: Str) -> List<Text> {
+fn cards_and_warmth(log: Str, by: Period? = none) -> List<Text> {
   var said = List<Text>()
-  for frame in frames_of(log)[1..] {
+  for frame in frames_of(log, by)[1..] {
     words = words_in(frame)
     if frame.any(line => line.plain().contains("╔")) {
       said.push(words)
@@ -675,4 +675,89 @@ test "a tally wraps under a narrow pleat" {
   rows = session_frames(log, :month)[0].map(line => words_in([line])).filter(row => row != "")
   expect rows.last_items(2) == ["2 of 2 1 of 2 0 of 2 0 of 1", "matched matched matched matched"]
   check_edges(log, each(Period.all))
+}
+
+test "five tries in one evening aren't steady, and the closing card counts the last frame" {
+  expect cards_and_warmth(evenings.cut_text("2026-03-02").0, :day)
+    == ["In the last frame, 0 of 1 pleat matched the example."]
+  expect cards_and_warmth(evenings, :day)
+    == ["In the last frame, 1 of 1 pleat matched the example."]
+  expect cards_and_warmth(new_year, :week)
+    == ["In the last frame, 0 of 2 pleats matched the example."]
+}
+
+test "a month's card says what happened more often than not, after any gap in that month" {
+  log = """
+    theirs, hers
+    date, height (mm), spill (g)
+    example, 32, 0
+    margin, 2, 0.5
+    card, , the filling stayed in
+    2026-01-30, 25, 6
+    2026-01-31, 32, 0
+    2026-02-01, 31, 3
+    2026-02-02, 33, 0
+    2026-02-28, 27, 0.5
+    2026-03-01, 32, 0
+    2026-04-01, 30, 0
+    """
+
+  expect frames_of(log, :month)[2..].map(frame => words_in(frame)) == [
+    "No. 1 to 2 January 2026 height spill 25 mm 6 g ▼ 7 ▲ 6 1 of 2 matched 1 of 2 matched",
+    [
+      "The log was quiet for 26 days.",
+      "In February 2026, more often than not, the height matched hers.",
+      "height: typically within 2 mm of hers, 3 frames in a row",
+      "In February 2026, more often than not, the filling stayed in.",
+      "spill: typically within 0.5 g of hers, 3 frames in a row",
+      "In February 2026, each pleat matched hers more often than not.",
+      "for the first time in this reel",
+    ].join(" "),
+    "No. 3 to 5 February 2026 height spill 33 mm 0.5 g matches matches 2 of 3 matched 2 of 3 matched",
+    "No. 6 March 2026 height spill 32 mm 0 g matches matches 1 of 1 matched 1 of 1 matched",
+    "The log was quiet for 31 days.",
+    "No. 7 April 2026 height spill 30 mm 0 g matches matches 1 of 1 matched 1 of 1 matched",
+    "In the last frame, 2 of 2 pleats matched hers.",
+  ]
+}
+
+test "weeks drift and then settle, in spite of a week off and two stray readings" {
+  log = """
+    date, tempo (bpm)
+    example, 120
+    2026-03-02, 120
+    2026-03-09, 118
+    2026-03-16, 121
+    2026-03-23, 100
+    2026-03-24, 101
+    2026-03-25, 80
+    2026-03-30, 101
+    2026-04-13, 100
+    2026-04-20, 102
+    2026-04-21, 101
+    2026-04-27, 100
+    2026-04-28, 99
+    2026-04-29, 119
+    """
+
+  expect cards_and_warmth(log, :week) == [
+    "In the week of 23 March 2026, the tempo drifted from the example. tempo: typically more than 6 bpm from the example, 5 frames in a row",
+    "By the week of 27 April 2026, the tempo had found its own place. typically 100 to 101 bpm, 5 frames in a row",
+    "No. 11: tempo 100 bpm ▼ 20 1 of 3 matched ◆ steady",
+    "This part was yours. tempo: typically 100 to 101 bpm for the last 5 frames, where the example was 120 bpm",
+  ]
+}
+
+test "a pleat that swings each day is never warm, and one that mostly holds is" {
+  var log = "date,left (bpm),right (bpm)\nexample,120,120\n"
+  for day in 1..=5 {
+    for cells in ["100,100", "140,106", ",80"] { log += "2026-03-0{day},{cells}\n" }
+  }
+
+  expect session_frames(log, :day).all(frame => words_in(frame).contains("140 bpm 100 bpm"))
+  expect cards_and_warmth(log, :day) == [
+    "By 5 March 2026, the right had found its own place. typically 100 bpm, 5 frames in a row",
+    "No. 13: right 100 bpm ▼ 20 0 of 3 matched ◆ steady",
+    "This part was yours. right: typically 100 bpm for the last 5 frames, where the example was 120 bpm",
+  ]
 }
