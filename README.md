@@ -44,6 +44,7 @@ Build it with `stet release -o out/folded`. Then:
     out/folded --sample --pause 2s    # the same, a frame at a time
     out/folded --sample-log > my.csv  # its log, to start your own from
     out/folded my.csv                 # your own reel (a pipe works too)
+    out/folded my.csv --by week       # one frame for each week (or day, or month)
 
 It needs a terminal that shows Unicode. Up to six pleats with short labels fit in 80 columns, and
 the film widens for more. Output to a pipe has no color unless you add `--color always`. A mistake
@@ -101,6 +102,20 @@ commas, as in 1200.5, and put quotes around any words that have a comma.
      of that final unbroken rest, which is where the warm color and the mark `◆ steady` begin. Its
      cards count from four sessions before that.
 
+## One frame for each day, week or month
+With `--by day`, `--by week` or `--by month`, each calendar day, week (Monday to Sunday) or month that
+has a session gets one frame. Its heading numbers its sessions, and its caption is its last note.
+
+- **The typical reading.** Each pleat shows one reading that you really logged. Leave out the blanks,
+  order the period's readings from nearest the example to farthest, the lower first in a tie, and take
+  the middle one, or the later of two. So a pleat matches exactly when more than half of its readings
+  do. A label counts them, as in "4 of 7 matched".
+- **The rules above** then go by frames and typical readings, in place of sessions and readings. But a
+  frame is only part of a closing run if more than half of the pleat's readings in it are within one
+  margin of the typical one. And long gaps are still found between sessions, and told before the frame
+  that holds the session after them.
+- **Cards** name the whole period, count frames, and say "typically" or "more often than not".
+
 ## Limits
 - A row may leave off its note, and the `card` row may stop early, so a few slips make another good row.
   Under `date,a,b,note`, `2026-01-01,1,200,` is read as 1 and 200, even if you meant 1,200 and a blank.
@@ -111,7 +126,7 @@ commas, as in 1200.5, and put quotes around any words that have a comma.
   that follows a dip, and a level pleat can miss by chance.
 - If an example is 0 and has no margin, only identical readings can settle, since 5% of 0 is 0.
 - One wild reading flattens its pleat in the other frames, with no warning. The heights stay true to
-  the scale.
+  the scale. With `--by`, that only happens if it's a period's typical reading.
 
 ## What's proved, and what's tested
 The proofs start from the log as it was read, and stop at the numbers that are handed over to be drawn

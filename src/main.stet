@@ -1,4 +1,4 @@
-// folded [LOG | --sample | --sample-log]
+// folded [LOG | --sample | --sample-log] [--by day|week|month]
 //
 // Reads a practice log, and prints it as a reel of dumplings.
 import cli
@@ -9,6 +9,7 @@ import tasks
 import terminal
 import ./footage { Footage }
 import ./log_file
+import ./period { Period }
 import ./reel
 
 // Charts practice sessions as pleated dumplings, each against the example that you're trying to
@@ -17,13 +18,14 @@ data Options {
   log: cli.FileOrDash?,        // a CSV file (standard input if it's left out)
   sample: Bool,                // play the made-up sample
   sample_log: Bool,            // print the sample's CSV, to start your own from
+  by: Period?,                 // draw one frame for each period
   color: ColorChoice = :auto,  // when to use color
   pause: Duration?,            // wait this long after each frame, as in 1.5s
 }
   where [log is not none, sample, sample_log].count(is_given => is_given) <= 1,
     "give only one of LOG, --sample and --sample-log"
 
-Options is cli.Cli { log as "LOG", color as "--color" }
+Options is cli.Cli { log as "LOG", by as "--by", color as "--color" }
 
 const sample_csv: [u8] = embed "../sample/dumplings.csv"
 
@@ -67,7 +69,7 @@ fn main() -> u8 {
   }
 
   palette = options.color.palette()
-  reel.play(Footage(practice, none), lines => {
+  reel.play(Footage(practice, options.by), lines => {
     for line in lines { Console.print(line.render(palette)) }
     if options.pause is some(pause) { _ = tasks.sleep(pause) }
   })

@@ -60,6 +60,35 @@ test "the sample is an ordinary log" with scenarios {
   })
 }
 
+test "--by gives a frame to each day, week or month" with scenarios {
+  (period, heading) = each(
+    ("day", "No. 1 6 January 2026"),
+    ("week", "No. 1 to 2 Week of 5 January 2026"),
+    ("month", "No. 1 to 3 January 2026"),
+  )
+
+  with_tool(() => {
+    log = "date,a\nexample,1\n2026-01-06,1\n2026-01-11,2\n2026-01-12,3\n"
+    run = run_command("--by {period}", input: log)
+    expect run.exit_code == 0 and run.stdout.words().list().join(" ").contains(heading)
+    expect run_command("--sample --by {period}").stdout.lines().all(line => line.char_count() <= 80)
+  })
+}
+
+test "--by changes nothing for a log with no sessions" with scenarios {
+  with_tool(() => {
+    log = "date,tempo (bpm)\nexample,120\n"
+    expect run_command("--by {each(Period.all).name}", input: log) == run_command("", input: log)
+  })
+}
+
+test "--by takes no other value" with scenarios {
+  with_tool(() => {
+    run = run_command("--sample --by {each("year", "session", "Week", "w", "")}")
+    expect run.exit_code == 2 and run.stdout.is_empty() and run.stderr.contains("--by")
+  })
+}
+
 test "with no log, it doesn't sit waiting at a terminal" with scenarios {
   with_tool(() => {
     process = start_command("", has_terminal: true)
