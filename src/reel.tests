@@ -4,6 +4,7 @@ import unicode
 import ./ink { Ink }
 import ./log_file
 import ./period { Period }
+import ./periods_model { period_name, sessions_by_frame, typical_of }
 import ./practice { Amount, Number }
 
 fn frames_of(log: Str, by: Period? = none) -> List<List<Line>> {
@@ -760,4 +761,75 @@ test "a pleat that swings each day is never warm, and one that mostly holds is" 
     "No. 13: right 100 bpm ▼ 20 0 of 3 matched ◆ steady",
     "This part was yours. right: typically 100 bpm for the last 5 frames, where the example was 120 bpm",
   ]
+}
+
+// Most tries are 3, 4 or 5, so that pleats often settle toward an example of 0 with a margin of 2.
+const tries: [Int?; 16] = [4, 4, 3, 5, 4, 4, 4, 3, 4, 4, 6, 7, -4, 2, -1, none]
+
+// A few sessions, mostly in one period, and about a period after those before them.
+data Burst { extra: Wobble, tries: [u8; 3], has_note: [Bool; 3], is_late: Bool }
+data Row { date: time.Date, reading: Int?, note: Text }
+
+fn rows_of(bursts: [Burst], by: Period) -> List<Row> {
+  var rows = List<Row>(), day = 0
+  for burst in bursts {
+    day += [1, 7, 31][Int(by)] + Int(burst.is_late)
+    for at in 0..=burst.extra {
+      offset = if by == :day { 0 } else { at }
+      rows.push(Row {
+        date: time.Date { year: 2026, month: 11, day: 27 }.plus_days(day + offset)
+          else panic("that's a date"),
+        reading: tries[burst.tries[at] % 16],
+        note: if burst.has_note[at] { "note{rows.size}" } else { "" },
+      })
+    }
+  }
+
+  rows
+}
+
+fn model_labels(readings: [Int]) -> Text {
+  value = typical_of(0, readings) else return "not measured"
+  matched = readings.count(reading => reading.abs() <= 2)
+  miss = if value > 0 { "▲ {value}" } else { "▼ {-value}" }
+  "{value} {if 2 * matched > readings.size { "matches" } else { miss }} {matched} of {readings.size} matched"
+}
+
+test "the frames of days, weeks and months, and their warmth, follow a plain model" (
+  bursts: [Burst; 8],
+  by: Period,
+) {
+  rows = rows_of(bursts, by)
+  var log = "date,a,note\nexample,0\nmargin,2\n"
+  for row in rows {
+    log += "{row.date},{row.reading.map(n => "{n}") else ""},{row.note}\n"
+  }
+
+  sessions = sessions_by_frame(by, rows.map(row => row.date))
+  readings = sessions.map(held => held.filter_map(at => rows[at].reading))
+
+  // A scattered frame ends a closing run, as a blank does.
+  steady_from = model_steady_from(readings.map(values => {
+    middle = try typical_of(0, values)
+    near = values.count(value => (value - middle).abs() <= 2)
+    if near > values.size - near { some(middle) } else { none }
+  }))
+
+  frames = session_frames(log, by)
+  expect frames.size == sessions.size
+  for at, held in sessions {
+    numbers = if held.size == 1 {
+      "{held[0] + 1}"
+    } else {
+      "{held[0] + 1} to {held[0] + held.size}"
+    }
+
+    var words = "No. {numbers} {period_name(by, rows[held[0]].date)} a {model_labels(readings[at])}"
+    is_steady = steady_from is some(first) and at >= first
+    if is_steady { words += " ◆ steady" }
+    if held.last_where(row => rows[row].note != "") is some(row) { words += " “{rows[row].note}”" }
+
+    expect words_in(frames[at]) == words
+    expect is_warm(frames[at]) == is_steady
+  }
 }
