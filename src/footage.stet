@@ -60,6 +60,8 @@ spec fn is_track_of(measure: Measure, frames: [Frame], track: Track) -> Bool {
       frame.end <= measure.readings.size
         and track.logged[at] == measure.readings[frame.start..frame.end].filter_map(cell => cell)
         and typical.is_typical(measure.target, track.logged[at], track.measure.readings[at])
+        and (measure.target.standing(track.measure.readings[at]) == :matched)
+          == typical.most_are_near(measure.target, track.logged[at], measure.target.example)
     }
 }
 
@@ -73,6 +75,10 @@ fn cut(sessions: [Session], by: Period?) -> List<Frame> {
 
   var frames = List<Frame>(), start: Size = 0
   while start < sessions.size {
+    invariant if by is some(length) and 0 < start < sessions.size {
+      not period.are_in_one(length, sessions[start - 1].date, sessions[start].date)
+    }
+
     frame = frame_from(sessions, by, start)
     frames.push(frame)
     start = frame.end
@@ -82,6 +88,17 @@ fn cut(sessions: [Session], by: Period?) -> List<Frame> {
 }
 
 fn frame_from(sessions: [Session], by: Period?, start: Size) -> Frame {
+  proved require are_in_order(sessions) and start < sessions.size
+  proved require if by is some(length) and start > 0 {
+    not period.are_in_one(length, sessions[start - 1].date, sessions[start].date)
+  }
+
+  claim result.start == start and result.end <= sessions.size
+  claim is_whole_period(sessions, by, result)
+  claim if by is some(length) and result.end < sessions.size {
+    not period.are_in_one(length, sessions[result.end - 1].date, sessions[result.end].date)
+  }
+
   var end = start + 1
   if by is some(length) {
     while end < sessions.size and length.holds_both(sessions[start].date, sessions[end].date) {
@@ -124,4 +141,29 @@ pub fn Footage.date(self, at: Size) -> time.Date { @log.sessions[@frames[at].sta
 pub fn Footage.note(self, at: Size) -> Str? {
   frame = @frames[at]
   @log.sessions[frame.start..frame.end].last_where(session => not session.note.is_empty())?.note
+}
+
+// No session is lost, counted twice, or counted in a frame that's named for another period.
+pub proof fn counts_each_session_once(footage: Footage, session: Size) {
+  require session < footage.log.sessions.size
+
+  spec own = footage.frame_of(session)
+  claim every at, frame in footage.frames { (frame.start <= session < frame.end) == (at == own) }
+  claim if footage.by is some(length) {
+    every at in 0..footage.frames.size {
+      period.are_in_one(length, footage.date(at), footage.log.sessions[session].date) == (at == own)
+    }
+  }
+}
+
+// A pleat never shows a number that wasn't logged in its frame, or hides that there were some.
+pub proof fn shows_a_real_reading(footage: Footage, pleat: Size, at: Size) {
+  require pleat < footage.tracks.size, at < footage.frames.size
+
+  spec (frame, cells) = (footage.frames[at], footage.log.measures[pleat].readings)
+  spec shown = footage.tracks[pleat].measure.readings[at]
+  claim any session in frame.start..frame.end { cells[session] == shown }
+  claim if shown is none {
+    every session in frame.start..frame.end { cells[session] is none }
+  }
 }

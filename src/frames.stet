@@ -76,6 +76,8 @@ fn miss(measure: Measure, reading: Amount) -> Number {
 }
 
 fn comparison(measure: Measure, at: Size) -> Text {
+  claim (result == "matches") == (measure.standing(at) == :matched)
+
   value = measure.readings[at] else return "measured"
   if measure.target.standing(value) == :matched { return "matches" }
 

@@ -272,3 +272,13 @@ pub proof fn is_really_different(track: Track) {
       track.measure.readings[at] is some(a) and a.units < example - margin
     }
 }
+
+// Nobody is told that a swing is steady. In each frame that the cards count, most of what was
+// logged is close to the reading that's shown.
+pub proof fn is_really_steady(tracks: [Track], settled: Settled, at: Size) {
+  require has_settled(tracks, settled), settled.since <= at < tracks[settled.measure].size()
+
+  spec track = tracks[settled.measure]
+  claim track.measure.readings[at] is some(shown)
+    and typical.most_are_near(track.measure.target, track.logged[at], shown)
+}

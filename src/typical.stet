@@ -31,5 +31,15 @@ pub fn of(target: Target, readings: [Amount]) -> Amount? {
   if readings.is_empty() { return none }
 
   sorted = readings.sorted_by(value => ((value.units - target.example.units).abs(), value.units))
-  sorted[readings.size / 2]
+  middle = readings.size / 2
+
+  // The matches sort first, so they take in the middle reading only if they're most of them.
+  spec (example, margin) = (target.example, target.margin.units)
+  prove if distance(sorted[middle], example) <= margin {
+    sorted[..middle + 1].count(reading => distance(reading, example) <= margin) == middle + 1
+  } else {
+    sorted[middle..].count(reading => distance(reading, example) <= margin) == 0
+  }
+
+  sorted[middle]
 }
