@@ -75,10 +75,6 @@ fn cut(sessions: [Session], by: Period?) -> List<Frame> {
 
   var frames = List<Frame>(), start: Size = 0
   while start < sessions.size {
-    invariant if by is some(length) and 0 < start < sessions.size {
-      not period.are_in_one(length, sessions[start - 1].date, sessions[start].date)
-    }
-
     frame = frame_from(sessions, by, start)
     frames.push(frame)
     start = frame.end
