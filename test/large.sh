@@ -12,6 +12,20 @@ awk 'BEGIN {
 test "$(grep -c 'No\. ' out)" = 6720
 grep -q 'e: 7 for the last 6720 sessions' out
 
+"$PROGRAM" long.csv --by month > out
+test "$(grep -c 'No\. ' out)" = 240
+grep -q 'No\. 6693 to 6720  *December 2019' out
+grep -q 'e: typically 7 for the last 240 frames' out
+
+# One frame that holds 100,000 sessions.
+awk 'BEGIN {
+  print "date,a"; print "example,0"; print "margin,50000"
+  for (i = 0; i < 100000; i++) printf "2026-03-%02d,%d\n", i % 7 + 2, i * 7919 % 100000
+}' > busy.csv
+"$PROGRAM" busy.csv --by week > out
+grep -q 'No\. 1 to 100000  *Week of 2 March 2026' out
+grep -q '50001 of 100000 matched' out
+
 awk 'BEGIN {
   printf "date"; for (i = 0; i < 500; i++) printf ",m%d", i
   printf "\nexample"; for (i = 0; i < 500; i++) printf ",0"
