@@ -133,7 +133,12 @@ The proofs start from the log as it was read, and stop at the numbers that are h
 or put into words. They're about runs that finish, and don't rule out a crash.
 
 **Proved,** for every log:
-- **Frames.** The sessions are in order of date, and one frame is made for each, in that order.
+- **Frames.** The sessions are in order of date, and each counts in exactly one frame: its own, or with
+  `--by`, the one that holds all of its period's sessions and no others. Each frame is made once, in order.
+- **Typical readings.** A pleat's reading was logged in its frame, is the middle one by the rule above,
+  and is only missing if all were blank. The word "matches" is chosen for it exactly when more than half
+  of the frame's readings match. With `--by`, the points below are about frames and typical readings,
+  except that gaps are between sessions.
 - **Heights.** Each pleat is given its own reading's exact height, to the nearest dot, on one scale for
   the whole reel, and a blank is given none. A larger number never gets a lower height, and each is
   within the three rows that the picture allows.
@@ -142,13 +147,14 @@ or put into words. They're about runs that finish, and don't rule out a crash.
   that has been steady longest (the leftmost, in a tie) if it's steady by then, and to no other.
 - A pleat that has settled has at least its last five readings, all beyond the margin on the same side
   of the example. Readings that rise at every step, or fall at every step, count as moving, and equal
-  ones as at rest.
+  ones as at rest. In each frame that its cards count, more than half of what was logged is within one
+  margin of the reading that's shown.
 - **Turning points.** Each match, drift, first full match, long gap and settling of the warm pleat that
   calls for a card is found, at the right session, and nothing else is.
-- **Their numbers.** A match or a drift counts all of its sessions in a row, and speaks for a month
-  exactly when it covers all of that month's sessions. A gap has the true number of days, with no
-  session inside it. A settled pleat's range is the lowest and the highest of the readings that it
-  counts, and "found its own place" counts the five that end at its first steady session.
+- **Their numbers.** A match or a drift counts all of its sessions in a row, and without `--by`, it
+  speaks for a month exactly when it covers all of that month's sessions. A gap has the true number of
+  days, with no session inside it. A settled pleat's range is the lowest and the highest of the readings
+  that it counts, and "found its own place" counts the five that end at its first steady session.
 
 **Only tested:**
 - Reading the log: that each row keeps its own date and numbers, and that mistakes are refused with
@@ -158,9 +164,11 @@ or put into words. They're about runs that finish, and don't rule out a crash.
 - That each frame is printed, with its date, its labels and its heights as dots, and so are the key and
   the example's frame. The tests read the dots back from the printed characters, for many counts and
   widths of pleat, with decimals and blanks.
-- The cards' words, and that each is printed once, before its session. That includes the opening
+- With `--by`, a frame's heading, its caption and its counts, as in "4 of 7 matched". They're compared
+  with a slow model's.
+- The cards' words, and that each is printed once, in order, before its frame. That includes the opening
   card's dates, the closing card's counts, and which pleats it names. Every word is compared with a
-  slow model's.
+  slow model's, with and without `--by`.
 - That the warm ink reaches the warm pleat's dough and labels, and nothing else, and that it's the only
   warm color in each of the three palettes. The tests decode the codes that are printed.
 - That a scale is fine enough to show the misses. The proofs would allow one that made every pleat flat.
