@@ -1,7 +1,10 @@
 # Notes
 
 ## Open questions about the spec
-None.
+1. What should happen if a scale that I chose puts a pleat more than three rows from the outline? The
+   picture has no room for it, rule 1 forbids cutting it off, and the scale mustn't be changed. For now
+   the log is refused, with exit code 1, the `scale` row's line, the measurement's name and a scale that
+   would fit. The other way is a taller picture, but then two reels wouldn't line up side by side.
 
 ## Rules that must always hold
 1. A pleat stands as far above or below the outline as my number is from the example's. It's never
@@ -36,15 +39,21 @@ None.
 - If `note` is the last column, a note that's just a number is refused, since a comma in a number such
   as 1,200 would look the same. So are any words under `note` in the `card` row.
 - A quoted cell may have several lines, but it's refused if a later one begins like a row: with a
-  date or `margin`, and then a comma. So is one that runs from a ditto mark (") to another.
+  date or `margin`, and then a comma. So is one that runs from a ditto mark (") to another. A line that
+  begins with `scale` and a comma is only taken for a row if a later cell is a number, and at most one
+  has words. So a note may go on with "scale, slowly".
 - A column called `note`, with or without a unit, is never a measurement. A log whose example has a
   number there is refused.
 - The sepia is grayish, so that the one saturated orange reads as the only warm color.
 - If two pleats have been steady equally long, the leftmost is the warm one.
 - Each pleat has its own scale, measured from the outline and not from zero.
-- A pleat's scale fits its widest miss into three rows, is at least two margins to a row, and is
-  rounded up to one significant digit. So one wild reading that's drawn flattens that pleat in the
-  other frames.
+- Unless the log chooses it, a pleat's scale fits its widest miss into three rows, is at least two
+  margins to a row, and is rounded up to one significant digit. So one wild reading that's drawn
+  flattens that pleat in the other frames.
+- A chosen scale is too small only if a height, to the nearest dot, would be over 12 dots. With `--by`,
+  only typical readings are drawn, so a log may play with it and be refused without.
+- A scale with many digits widens the pleats, as any long number does. Their heights from the outline
+  stay the same.
 - A dumpling gapes and leans more the further its pleats are from the outline. That never moves a
   pleat's tip.
 - A gap in the log gets a card if it's at least 21 days, and three times the median gap between days
