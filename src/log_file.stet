@@ -3,7 +3,9 @@ import csv
 import printf
 import time
 import unicode
-import ./practice { Amount, Credits, Measure, Number, Practice, Session, Target, are_in_order }
+import ./practice {
+  Amount, ChosenScale, Credits, Measure, Number, Practice, Session, Target, are_in_order,
+}
 
 // `line` is none if the mistake is that something is missing from the whole log.
 pub data Mistake { line: Size?, message: Text }
@@ -144,7 +146,7 @@ fn read_credits(rows: [Row]) -> Credits {
 type DatedRow { date: time.Date, row: Row }
 
 // The rows below the header.
-type Body { example: Row, margin: Row?, card: Row?, sessions: List<DatedRow> }
+type Body { example: Row, margin: Row?, scale: Row?, card: Row?, sessions: List<DatedRow> }
 
 fn read_body(take rows: List<Row>, header: Header) -> Body {
   claim if succeeds {
@@ -153,22 +155,23 @@ fn read_body(take rows: List<Row>, header: Header) -> Body {
     }
   }
 
-  // There are as many sessions as rows, apart from the three named ones.
+  // There are as many sessions as rows, apart from the four named ones.
   claim if succeeds {
-    result.sessions.size == (old rows).count(row => row.key() is not "example" | "margin" | "card")
+    result.sessions.size
+      == (old rows).count(row => row.key() is not "example" | "margin" | "scale" | "card")
   }
 
   var named = Map<Text, Row>(), sessions = List<DatedRow>()
   for row in take rows {
     key = row.key()
     header.check_not_shifted(row)
-    if key is "example" | "margin" | "card" {
+    if key is "example" | "margin" | "scale" | "card" {
       if named.has(key) { fail row.mistake("there's already a row for \"{key}\"") }
       if key != "card" { header.check_numbers_fit(row) }
       named[key] = row
     } else {
       date = time.Date.parse(key) else fail row.mistake(
-        "\"{row.cells[0]}\" isn't a date such as 2026-03-08, or example, margin or card"
+        "\"{row.cells[0]}\" isn't a date such as 2026-03-08, or example, margin, scale or card"
       )
       header.check_numbers_fit(row)
       sessions.push(DatedRow { date, row })
@@ -181,7 +184,13 @@ fn read_body(take rows: List<Row>, header: Header) -> Body {
     message: "the log needs a row that begins with \"example\", with the measurements to match",
   }
 
-  Body { example, margin: named.get("margin"), card: named.get("card"), sessions }
+  Body {
+    example,
+    margin: named.get("margin"),
+    scale: named.get("scale"),
+    card: named.get("card"),
+    sessions,
+  }
 }
 
 fn Body.target(self, column: Column) -> Target {
@@ -196,12 +205,23 @@ fn Body.target(self, column: Column) -> Target {
   Target { example, margin: Number.units(example.units.abs() / 20) }  // 5%
 }
 
+fn Body.chosen_scale(self, column: Column) -> ChosenScale? {
+  row = try @scale
+  per_row = try row.amount(column)
+  if per_row <= 0 {
+    fail row.mistake("the scale for {column.name} has to be above 0")
+  }
+
+  ChosenScale { per_row, line: row.line }
+}
+
 fn Body.measure(self, column: Column) -> Measure {
   words = if @card is some(row) { row.cell(column.at) } else { "" }
   Measure {
     name: column.name,
     unit: column.unit,
     target: @target(column),
+    chosen_scale: @chosen_scale(column),
     card_words: if words.is_empty() { none } else { Text(words) },
     readings: @sessions.map(session => session.row.amount(column)),
   }

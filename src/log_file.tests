@@ -35,6 +35,47 @@ test "the margin is 5% of the example unless the log gives one" {
   expect parse("date,a,b\nexample,30,-30").measures.map(item => item.target.margin) == [1.5, 1.5]
 }
 
+test "a scale row may be anywhere below the header, and may leave a pleat blank" {
+  var rows: List<Text> = ["date,a,note,b", "example,120,,0", "2026-01-05,95,,9"]
+  at = each(1..=3)
+  rows.insert(at, "{each("scale", "Scale")}, 12.5, {each("", "as last year")},")
+  practice = parse(rows.join("\n"))
+  expect practice.sessions.size == 1
+  expect practice.measures[0].chosen_scale == ChosenScale { per_row: 12.5, line: at + 1 }
+  expect practice.measures[1].chosen_scale is none
+}
+
+test "a scale has to be above 0" {
+  expect mistake_in("date,tempo (bpm),slips\nexample,120,0\nscale,10,0\n2026-01-05,110,0")
+    == "3: the scale for slips has to be above 0"
+  expect mistake_in(
+    "date,tempo (bpm)\nexample,120\nscale,{each("-5", "-0", "-0.000001")}\n2026-01-05,115"
+  ) == "3: the scale for tempo has to be above 0"
+}
+
+test "a second scale row is refused" {
+  expect mistake_in("date,tempo (bpm)\nexample,120\nscale,10\n2026-01-05,115\nscale,10")
+    == "5: there's already a row for \"scale\""
+}
+
+test "a badly written scale row is refused just as a margin row is" {
+  log = each(
+    "KEY,1\ndate,a\nexample,1",
+    "date,a\nexample,1\nKEY,\nKEY,",
+    "date,a\nexample,1\nKEY",
+    "date,a,b\nexample,1,1\nKEY,1",
+    "date,a\nexample,1\nKEY,1,",
+    "date,a,note\nexample,1\nKEY,1,200",
+    "date,a\nexample,1\nKEY,12mm",
+    "date,a\nexample,1\nKEY,0.0000001",
+    "date,a\nexample,1\nKEY,1000000001",
+  )
+
+  mistake = mistake_in(log.replace("KEY", "scale"))
+  expect mistake != "no mistake"
+  expect mistake == mistake_in(log.replace("KEY", "margin")).replace("margin", "scale")
+}
+
 test "sessions are sorted by date, and those of one day keep their order" {
   practice = parse("date,a\n2026-02-01,1\n2026-01-01,3\n2026-01-01,2\nexample,0")
   expect practice.measures[0].readings == [3, 2, 1]
@@ -145,7 +186,7 @@ fn row_of(key: Str, cells: [Text; 2], note_at: Size?, note: Str?) -> Text {
 }
 
 test "a comma too many, anywhere in any row, is reported with its line or changes nothing" {
-  key = each("example", "margin", "card", "2026-01-01")
+  key = each("example", "margin", "scale", "card", "2026-01-01")
   note_at: Size? = each(none, 1, 2, 3)
   note: Str? = each(none, "", "so slow")
   padding = each("", ",,")

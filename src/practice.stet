@@ -9,11 +9,15 @@ pub type Amount = Number where -1_000_000_000 <= it <= 1_000_000_000
 // The remembered example's value, and how far from it a reading still counts as a match.
 pub data Target { example: Amount, margin: Amount } where margin >= 0
 
+// What the log says one row of height stands for, and the line on which it says so.
+pub data ChosenScale { per_row: Amount, line: Size } where per_row > 0
+
 // One column of the log, which is drawn as one pleat.
 pub data Measure {
   name: Text,
   unit: Text = "",
   target: Target,
+  chosen_scale: ChosenScale? = none,
   card_words: Text? = none,  // What a card says when this measure comes to match.
   readings: List<Amount?>,   // One for each session, or in a Track, each frame. A blank is none.
 }

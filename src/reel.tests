@@ -543,13 +543,13 @@ fn shown_in(frame: [Line]) -> Entry {
 }
 
 // What the frames should show for a log with no quoted cells, read without the parser. Any line
-// below the header that isn't blank, or one of the three named rows, is a session.
+// below the header that isn't blank, or one of the four named rows, is a session.
 fn logged_in(log: Str, measure_count: Size) -> List<Entry> {
   rows = log.lines().map(line => line.split(',').map(cell => Text(unicode.trim(cell))))
   header_at = rows.find_where(row => row[0].lower_ascii() == "date") else panic("there's no header")
   sessions = rows[header_at + 1..]
     .filter(row => row.any(cell => not cell.is_empty()))
-    .filter(row => row[0].lower_ascii() is not "example" | "margin" | "card")
+    .filter(row => row[0].lower_ascii() is not "example" | "margin" | "scale" | "card")
     .sorted_by(row => row[0][..])
   List.filled_by(sessions.size, at => Entry {
     number: at + 1,
