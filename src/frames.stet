@@ -41,7 +41,9 @@ pub spec fn Stage.is_for(self, footage: Footage) -> Bool {
 }
 
 pub fn Stage.new(footage: Footage) -> Stage {
-  claim result.is_for(footage)
+  claim if succeeds { result.is_for(footage) }
+
+  for track in footage.tracks { scale.check_fits(track.measure) }
 
   scales = footage.tracks.map(track => scale.for_measure(track.measure))
   var pleat_columns = max(min_pleat_columns, min_dumpling_columns / scales.size)

@@ -50,6 +50,15 @@ fn read_log(options: Options) -> List<u8> {
   io.reader_or_stdin(options.log?.path()).read_all()
 }
 
+fn print_reel(log: [u8], options: Options) {
+  practice = log_file.parse(log)
+  palette = options.color.palette()
+  reel.play(Footage(practice, options.by), lines => {
+    for line in lines { Console.print(line.render(palette)) }
+    if options.pause is some(pause) { _ = tasks.sleep(pause) }
+  })
+}
+
 fn main() -> u8 {
   options = cli.read<Options>("folded") catch e { return cli.report(e) }
   if options.sample_log {
@@ -63,16 +72,10 @@ fn main() -> u8 {
 
   bytes = read_log(options) catch e { return report_error(2, "{e}") }
 
-  practice = log_file.parse(bytes) catch mistake {
+  print_reel(bytes, options) catch mistake {
     place = if mistake.line is some(line) { "line {line}: " } else { "" }
     return report_error(1, "{place}{mistake.message}")
   }
-
-  palette = options.color.palette()
-  reel.play(Footage(practice, options.by), lines => {
-    for line in lines { Console.print(line.render(palette)) }
-    if options.pause is some(pause) { _ = tasks.sleep(pause) }
-  })
 
   0
 }

@@ -26,6 +26,19 @@ test "a mistake in the log prints no reel" with scenarios {
   })
 }
 
+test "a scale that would cut a pleat off prints no reel, and suggests one that fits"
+    with scenarios {
+  with_tool(() => {
+    log = "date,slips,tempo (bpm)\nexample,0,120\n2026-01-05,1,119\n2026-01-06,1,95\nscale,1,"
+    expect run_command("", input: "{log}4") == CommandResult {
+      exit_code: 1,
+      stderr: "folded: line 5: the scale for tempo is too small to draw a miss of 25 bpm within 3 rows. A scale of 9 bpm would fit\n",
+    }
+
+    expect run_command("", input: "{log}9").exit_code == 0
+  })
+}
+
 test "a log that lacks a row is reported without a line" with scenarios {
   with_tool(() => {
     expect run_command("", input: "date,a\n2026-01-06,1\n") == CommandResult {

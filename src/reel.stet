@@ -17,12 +17,13 @@ fn warm_pleat(settled: [Settled], frame: Size) -> Size? {
   if frame >= first.steady_at() { first.measure } else { none }
 }
 
-// Passes each frame and each card to `show` as it's made.
+// Passes each frame and each card to `show` as it's made. If a chosen scale is too small, it fails
+// with that mistake before it shows anything.
 pub fn play(footage: Footage, show: fn([Line])) {
   // Each of the footage's frames is made once, in order.
   claim before Stage.frame(at: made) { made == Stage.frame.calls.size } except [show]
 
-  claim Stage.frame.calls.size == footage.frames.size except [show]
+  claim if succeeds { Stage.frame.calls.size == footage.frames.size } except [show]
 
   stage = Stage(footage)
   settled = settling.find(footage.tracks)

@@ -833,3 +833,90 @@ test "the frames of days, weeks and months, and their warmth, follow a plain mod
     expect is_warm(frames[at]) == is_steady
   }
 }
+
+// How many dots above the outline a pleat stands in each frame.
+fn rises_in(log: Str, label: Str, by: Period? = none) -> List<Int> {
+  example = frames_of(log, by)[1]
+  x = middle_of(example, label) + 1  // The label's size is odd, and the pleat's width even.
+  session_frames(log, by).map(frame => dots_at(frame, x)[0].height - dots_at(example, x)[0].height)
+}
+
+fn key_in(log: Str, by: Period? = none) -> Text {
+  words = words_in(frames_of(log, by)[1])
+  words.cut_text("one row of height stands for ").1 else panic("the key is missing")
+}
+
+test "a chosen scale isn't rounded, and a blank one is worked out" {
+  log = """
+    date, tempo (bpm), slips
+    example, 120, 0
+    scale, 12.5,
+    2026-01-05, 95, 9
+    2026-01-06, 130, 3
+    2026-01-07, 120, 1
+    """
+
+  expect key_in(log) == "12.5 bpm 3"
+  expect rises_in(log, "tempo") == [-8, 3, 0]
+  expect rises_in(log, "slips") == [12, 4, 1]
+}
+
+test "a chosen scale may be less than two margins" {
+  log = tempo_log([110, 114, 121]) + "Scale,4"
+  expect key_in(log) == "4 bpm"
+  expect rises_in(log, "tempo") == [-10, -6, 1]
+  expect session_frames(log).map(frame => words_in(frame).ends_with("matches"))
+    == [false, true, true]
+}
+
+test "a pleat settles even if its scale makes it nearly flat" {
+  without_scale = tempo_log([100, 101, 100, 101, 100])
+  log = without_scale + "scale,40"
+  expect rises_in(log, "tempo") == [-2, -2, -2, -2, -2]
+  expect cards_and_warmth(log).has("No. 5: tempo 100 bpm ▼ 20 ◆ steady")
+  expect cards_and_warmth(log) == cards_and_warmth(without_scale)
+}
+
+test "a chosen scale only has to fit each week's typical reading" {
+  log = """
+    date, tempo (bpm)
+    example, 120
+    scale, 10
+    2026-01-05, 100
+    2026-01-06, 96
+    2026-01-07, 104
+    2026-01-12, 115
+    2026-01-13, 118
+    """
+
+  expect key_in(log, :week) == "10 bpm"
+  expect rises_in(log, "tempo", :week) == [-8, -2]
+  expect words_in(session_frames(log, :week)[1]).contains("115 bpm matches")
+
+  wild = log.replace("96", "960")
+  expect frames_of(wild, :week) == frames_of(log, :week)
+  expect frames_of(wild, each(none, :day)) fails log_file.Mistake { line: 3, .. }
+}
+
+test "a scale row that's all blank changes nothing" {
+  log = "date,tempo (bpm),slips\nexample,120,0\nscale,,\n2026-01-05,95,9"
+  expect frames_of(log) == frames_of(log.replace("scale,,\n", ""))
+}
+
+test "a chosen scale is only refused once a height rounds to more than three rows" {
+  (sign, rise) = each(("", 12), ("-", -12))
+  log = "date,tempo\nexample,0\nscale,8\n2026-01-05,{sign}"
+  expect rises_in("{log}24.999999", "tempo") == [rise]
+  expect frames_of("{log}25") fails log_file.Mistake { line: 3, .. }
+}
+
+test "the largest and the smallest scales can be chosen" {
+  log = "date,tempo\nexample,-1000000000\n"
+  expect rises_in("{log}scale,1000000000\n2026-01-05,1000000000", "tempo") == [8]
+  expect key_in("{log}scale,0.000001") == "0.000001"
+  expect rises_in("{log}scale,0.000001\n2026-01-05,-999999999.999997", "tempo") == [12]
+  expect frames_of("{log}scale,0.000001\n2026-01-05,1000000000") fails log_file.Mistake {
+    line: 3,
+    ..,
+  }
+}

@@ -1,4 +1,5 @@
 // Turns a measure's numbers into pleat heights. A measure gets one scale for the whole reel.
+import ./log_file { Mistake }
 import ./practice { Amount, Measure, Number }
 
 // A row of text holds four dots of the picture.
@@ -56,7 +57,8 @@ fn widest_miss(measure: Measure) -> Int {
   widest
 }
 
-pub fn for_measure(measure: Measure) -> Scale {
+// The scale for a pleat whose log doesn't choose one.
+fn worked_out(measure: Measure) -> Scale {
   claim result.example == measure.target.example
 
   // No reading is cut off.
@@ -72,4 +74,26 @@ pub fn for_measure(measure: Measure) -> Scale {
     example: measure.target.example,
     per_row: if needed == 0 { 1 } else { Number.units(round_up_to_one_digit(needed)) },
   }
+}
+
+pub fn for_measure(measure: Measure) -> Scale {
+  chosen = measure.chosen_scale else return worked_out(measure)
+  Scale { example: measure.target.example, per_row: chosen.per_row }
+}
+
+// A pleat is never cut off, and a chosen scale is never changed. So one that's too small for the
+// picture is a mistake in the log.
+pub fn check_fits(measure: Measure) {
+  chosen = measure.chosen_scale else return
+  scale = for_measure(measure)
+  if measure.readings.any(reading => reading is some(value) and scale.rise(value).abs() > reach) {
+    fail Mistake { line: chosen.line, message: too_small_message(measure) }
+  }
+}
+
+fn too_small_message(measure: Measure) -> Text {
+  widest = widest_miss(measure)
+  miss = measure.with_unit(Number.units(widest))
+  enough = measure.with_unit(Number.units(round_up_to_one_digit(widest.ceil_div(reach_rows))))
+  "the scale for {measure.name} is too small to draw a miss of {miss} within {reach_rows} rows. A scale of {enough} would fit"
 }
