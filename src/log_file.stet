@@ -232,13 +232,21 @@ fn clean(cell: Str) -> Text {
   printf.replace_control_chars(unicode.trim(cell).words().list().join(" "))
 }
 
+// A note may well go on with "scale, slowly". A scale row has numbers, and at most a note besides.
+fn could_be_scales(rest_of_line: Str) -> Bool {
+  filled = rest_of_line.split(',').map(cell => clean(cell)).filter(cell => not cell.is_empty())
+  numbers = filled.count(cell => Number.read(cell) is not none)
+  numbers > 0 and filled.size - numbers <= 1
+}
+
 // Two stray quotes, such as ditto marks, make one cell of all the rows between them. Returns the
-// first cell of a session or a margin row that was swallowed, since the reel would be false without
-// it.
+// first cell of a session, a margin row or a scale row that was swallowed, since the reel would be
+// false without it.
 fn swallowed_row(cell: Str) -> Text? {
   for at, line in cell.split('\n').list() {
-    if at > 0 and line.cut(',') is (first, some(_)) {
+    if at > 0 and line.cut(',') is (first, some(rest)) {
       key = unicode.trim(first)
+      if key.lower_ascii() == "scale" and could_be_scales(rest) { return Text(key) }
       if key.lower_ascii() == "margin" or time.Date.parse(key) is not none { return Text(key) }
     }
   }

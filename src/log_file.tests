@@ -137,6 +137,9 @@ test "a stray quote can't hide a row inside a note" {
     ("2026-01-01,1,\"\n2026-01-02,2,\"\n2026-01-03,3", "2026-01-02"),  // ditto marks
     ("2026-01-01,1,\"oops\r\n 2026-01-02 ,2,fine\r\n2026-01-03,3,about 3\"", "2026-01-02"),
     ("2026-01-01,1,\"\nMargin,2,\"", "Margin"),
+    ("2026-01-01,1,\"\nScale,2,\"", "Scale"),
+    ("2026-01-01,1,\"oops\nscale, 12.5, about 3\"", "scale"),
+    ("2026-01-01,1,\"oops\r\n scale ,2\r\ncard,it reached 3\"", "scale"),
   )
 
   expect mistake_in("date,a,note\nexample,1\n{rows}")
@@ -160,6 +163,12 @@ test "a note's line may begin with example or card" {
   word = each("example", "card")
   practice = parse("date,a,note\nexample,1\n2026-01-01,1,\"Her\n{word}, again\"")
   expect practice.sessions.map(session => session.note) == ["Her {word}, again"]
+}
+
+test "a note's line may begin with scale, if it doesn't go on like a scale row" {
+  line = each("scale, slowly", "scale,", "Scale, 2 octaves", "scale, slowly, 80, then faster")
+  practice = parse("date,a,note\nexample,1\n2026-01-01,1,\"C major\n{line}\"")
+  expect practice.sessions.map(session => session.note) == ["C major {line}"]
 }
 
 test "a comma in a number can't push the numbers into the wrong columns" {

@@ -259,8 +259,12 @@ test "the film's edges stay straight around awkward text" {
 test "the film's edges stay straight around any text" (text: Text) {
   log = log_with_text(text)
   hides_row = text.split('\n').list()[1..].any(line => {
-    (first, some(_)) = line.cut(',') else return false
+    (first, some(rest)) = line.cut(',') else return false
+    cells = rest.split(',').map(cell => Text(unicode.trim(cell)))
+    has_scales = cells.any(cell => Number.read(cell) is not none)
+      and cells.count(cell => cell != "" and Number.read(cell) is none) < 2
     unicode.trim(first).lower_ascii() == "margin"
+      or (unicode.trim(first).lower_ascii() == "scale" and has_scales)
       or time.Date.parse(unicode.trim(first)) is not none
   })
 
