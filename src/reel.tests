@@ -166,7 +166,7 @@ fn is_true_at(
   true
 }
 
-fn check_heights(columns: [Column]) {
+fn log_of(columns: [Column]) -> Text {
   names = List.filled_by(columns.size, at => name_of(columns, at))
   var log = "date,{names.join(",")}\n"
   log += "example,{columns.map(column => "{column.example}").join(",")}\n"
@@ -176,7 +176,12 @@ fn check_heights(columns: [Column]) {
     log += "2026-01-01,{cells.join(",")}\n"
   }
 
-  frames = frames_of(log)
+  log
+}
+
+fn check_heights(columns: [Column], scale_row: Str = "") {
+  names = List.filled_by(columns.size, at => name_of(columns, at))
+  frames = frames_of(log_of(columns) + scale_row)
   example = frames[1]
   sessions = frames.filter(frame => frame[0].plain().contains("No. "))
   key = words_in(example).words().list().last_items(columns.size).map(word => Text(word))
@@ -202,16 +207,20 @@ data Drawn {
 
 fn Drawn.number(self, n: Int) -> Amount { Number.units(n * Int(10).pow(6 - @places)) }
 
+fn Drawn.column(self) -> Column {
+  Column {
+    name_size: @name_size,
+    example: @number(@example),
+    margin: @number(@margin),
+    readings: @readings.map(reading => reading.map(n => @number(n))),
+  }
+}
+
 test "printed heights are true for any number of pleats, with any width, decimals and blanks" (
   first: Drawn,
   others: List<Drawn>,
 ) {
-  check_heights(([first] + others.first_items(7)).map(drawn => Column {
-    name_size: drawn.name_size,
-    example: drawn.number(drawn.example),
-    margin: drawn.number(drawn.margin),
-    readings: drawn.readings.map(reading => reading.map(n => drawn.number(n))),
-  }))
+  check_heights(([first] + others.first_items(7)).map(drawn => drawn.column()))
 }
 
 test "printed heights are true for the largest and the smallest numbers" {
@@ -922,5 +931,64 @@ test "the largest and the smallest scales can be chosen" {
   expect frames_of("{log}scale,0.000001\n2026-01-05,1000000000") fails log_file.Mistake {
     line: 3,
     ..,
+  }
+}
+
+type PerRow = Int where 1 <= it <= 1000
+
+test "a scale row is refused if a pleat wouldn't fit, and otherwise sets just the scales it gives" (
+  pleats: [(Drawn, PerRow?); 3],
+) {
+  columns = pleats.map(((drawn, _)) => drawn.column())
+  scales = pleats.map(((drawn, per_row)) => per_row.map(n => drawn.number(n)))
+  log = log_of(columns)
+  scale_row = "scale,{scales.map(scale => scale.map(n => "{n}") else "").join(",")}"
+
+  // Three rows and half a dot would round to a thirteenth dot.
+  is_too_small = pleats.any(((drawn, per_row)) => {
+    limit = 3.125 * F64(per_row else return false)
+    drawn.readings.any(reading => reading is some(n) and F64(n - drawn.example).abs() >= limit)
+  })
+
+  if is_too_small {
+    expect frames_of(log + scale_row) fails log_file.Mistake { line: 7, .. }
+    return
+  }
+
+  check_heights(columns, scale_row)
+  usual = key_in(log).words().map(word => Number.read(word))
+  for at, shown in key_in(log + scale_row).words().map(word => Number.read(word)) {
+    expect shown == if scales[at] is some(chosen) { some(Number(chosen)) } else { usual[at] }
+  }
+}
+
+test "a blank pleat keeps its heights when another's long scale widens the dumpling" {
+  log = "date,tempo,slips,pitch\nexample,120,0,0\n2026-01-05,95,9,-7\n2026-01-06,130,3,2\n"
+  widened = log + "scale,,999999999.99999,"
+  expect middle_of(frames_of(widened)[1], "pitch") > middle_of(frames_of(log)[1], "pitch")
+  for label in ["tempo", "pitch"] { expect rises_in(widened, label) == rises_in(log, label) }
+  expect key_in(widened) == "20 999999999.99999 3"
+  check_edges(widened)
+}
+
+test "a scale changes no match, no card and no warmth" (
+  walks: [Walk; 2],
+  scales: [Choice; 2],
+  by: Period?,
+) {
+  columns = walks.map(walk => walk.readings())
+  var log = "date,a,b\nexample,0,0\nmargin,2,3\n"
+  for at in 0..16 {
+    cells = columns.map(column => column[at].map(n => "{n}") else "")
+    log += "2026-0{at / 2 + 1}-0{at % 2 + 1},{cells.join(",")}\n"
+  }
+
+  scale_row = "scale,{scales.map(at => ["", "2", "12.5", "1000"][at]).join(",")}"
+  (usual, scaled) = (frames_of(log, by), frames_of(log + scale_row, by))
+  expect scaled.size == usual.size
+  for at, frame in scaled {
+    expect words_in(frame).cut_text("stands for").0 == words_in(usual[at]).cut_text("stands for").0
+    expect warm_words(frame) == warm_words(usual[at])
+    expect has_warm_dough(frame) == has_warm_dough(usual[at])
   }
 }

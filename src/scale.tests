@@ -1,4 +1,4 @@
-import ./practice { Target }
+import ./practice { ChosenScale, Target }
 
 fn scale_for(example: Amount, margin: Amount, readings: List<Amount?>) -> Scale {
   for_measure(Measure { name: "a", target: Target { example, margin }, readings })
@@ -37,5 +37,19 @@ test "the widest miss is at least a row high, so the pleats aren't flattened" (
 ) {
   if reading != example {
     expect scale_for(example, 0, [reading]).rise(reading).abs() >= dots_per_row
+  }
+}
+
+test "the scale that a refusal suggests can be chosen, and fits" (
+  example: Amount,
+  readings: List<Amount?>,
+) {
+  var measure = Measure { name: "a", target: Target { example, margin: 0 }, readings }
+  measure.chosen_scale = ChosenScale { per_row: 0.000001, line: 3 }
+  check_fits(measure) catch mistake {
+    suggested = Number.read(mistake.message.words().list().last_items(3)[0])
+      else panic("no scale is suggested")
+    measure.chosen_scale = ChosenScale { per_row: suggested, line: 3 }
+    check_fits(measure)
   }
 }
