@@ -42,6 +42,7 @@ pub spec fn Stage.is_for(self, footage: Footage) -> Bool {
 
 pub fn Stage.new(footage: Footage) -> Stage {
   claim if succeeds { result.is_for(footage) }
+  claim succeeds == every track in footage.tracks { scale.fits(track.measure) }
 
   for track in footage.tracks { scale.check_fits(track.measure) }
 

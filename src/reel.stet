@@ -1,8 +1,10 @@
 // Puts a practice log on film.
 import ./cards
+import ./film { Film }
 import ./footage { Footage }
 import ./frames { Stage }
 import ./ink { Line }
+import ./scale
 import ./settling { Settled }
 
 // Only the pleat that settled first is warm, and only once it has shown itself to be steady.
@@ -24,6 +26,10 @@ pub fn play(footage: Footage, show: fn([Line])) {
   claim before Stage.frame(at: made) { made == Stage.frame.calls.size } except [show]
 
   claim if succeeds { Stage.frame.calls.size == footage.frames.size } except [show]
+
+  // A log is refused exactly if a pleat would be cut off, and then none of its reel is shown.
+  claim succeeds == every track in footage.tracks { scale.fits(track.measure) }
+  claim if fails { Film.next_frame never called } except [show]
 
   stage = Stage(footage)
   settled = settling.find(footage.tracks)

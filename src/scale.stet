@@ -77,15 +77,32 @@ fn worked_out(measure: Measure) -> Scale {
 }
 
 pub fn for_measure(measure: Measure) -> Scale {
+  claim result.example == measure.target.example
+  claim if measure.chosen_scale is some(given) {
+    result.per_row == given.per_row
+  } else {
+    result == worked_out(measure)
+  }
+
   chosen = measure.chosen_scale else return worked_out(measure)
   Scale { example: measure.target.example, per_row: chosen.per_row }
+}
+
+// The picture has room for each of the measure's readings.
+pub spec fn fits(measure: Measure) -> Bool {
+  every reading in measure.readings {
+    if reading is some(value) { -reach <= for_measure(measure).rise(value) <= reach }
+  }
 }
 
 // A pleat is never cut off, and a chosen scale is never changed. So one that's too small for the
 // picture is a mistake in the log.
 pub fn check_fits(measure: Measure) {
-  chosen = measure.chosen_scale else return
+  claim succeeds == fits(measure)
+  claim if measure.chosen_scale is none { succeeds }
+
   scale = for_measure(measure)
+  chosen = measure.chosen_scale else return
   if measure.readings.any(reading => reading is some(value) and scale.rise(value).abs() > reach) {
     fail Mistake { line: chosen.line, message: too_small_message(measure) }
   }

@@ -1,6 +1,6 @@
 // Decides whether a pleat has settled in a place of its own, which is what earns the warm color.
 import ./footage { Track }
-import ./practice { Amount, Target }
+import ./practice { Amount, Measure, Target }
 import ./typical
 
 const frames_to_settle = 5
@@ -281,4 +281,24 @@ pub proof fn is_really_steady(tracks: [Track], settled: Settled, at: Size) {
   spec track = tracks[settled.measure]
   claim track.measure.readings[at] is some(shown)
     and typical.most_are_near(track.measure.target, track.logged[at], shown)
+}
+
+spec fn differ_only_in_scale(a: Track, b: Track) -> Bool {
+  a.logged == b.logged
+    and a.measure == Measure { ..b.measure, chosen_scale: a.measure.chosen_scale }
+}
+
+// A scale never changes what matches, when a pleat is steady, or which pleat is warm.
+pub proof fn scales_change_no_verdict(
+  tracks: [Track],
+  rescaled: [Track],
+  pleat: Size,
+  frame: Size,
+) {
+  require pleat < tracks.size, frame < tracks[pleat].size(), rescaled.size == tracks.size
+  require every at, track in tracks { differ_only_in_scale(track, rescaled[at]) }
+
+  claim tracks[pleat].measure.standing(frame) == rescaled[pleat].measure.standing(frame)
+  claim steady_from(tracks[pleat]) == steady_from(rescaled[pleat])
+  claim is_warm(tracks, pleat, frame) == is_warm(rescaled, pleat, frame)
 }
