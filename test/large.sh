@@ -17,6 +17,19 @@ test "$(grep -c 'No\. ' out)" = 240
 grep -q 'No\. 6693 to 6720  *December 2019' out
 grep -q 'e: typically 7 for the last 240 frames' out
 
+# The same years on chosen scales. One more session, at the very end, is too far out for them.
+echo 'scale,0.5,,,,2.25' >> long.csv
+"$PROGRAM" long.csv --by month > out
+grep -q ' 0\.5  *7  *4  *3  *2\.25 ' out
+grep -q 'e: typically 7 for the last 240 frames' out
+
+echo '2020-01-01,0,0,0,0,8' >> long.csv
+code=0
+"$PROGRAM" long.csv > out 2> err || code=$?
+test "$code" = 1
+test ! -s out
+grep -q 'line 6723: the scale for e is too small' err
+
 # One frame that holds 100,000 sessions.
 awk 'BEGIN {
   print "date,a"; print "example,0"; print "margin,50000"
