@@ -76,6 +76,7 @@ card,       ,            every note was there
 | `date` | The header: a name for each measurement, with any unit in parentheses. A `note` column gives captions. |
 | `example` | The measurements that you're trying to match. |
 | `margin` | How far from the example still counts as a match. It's 5% of the example if left blank. |
+| `scale` | What one row of height stands for in each pleat, in its own unit. It has to be above 0, and is worked out from the log if left blank. |
 | `card` | Your own words for when a measurement comes to match. |
 | 2026-01-05 | One session. Leave a cell blank if you didn't measure it. |
 
@@ -86,6 +87,8 @@ commas, as in 1200.5, and put quotes around any words that have a comma.
 - **Height.** Read a pleat above the middle of its label. Its distance from the outline is in
   proportion to your number's distance from the example, to the nearest dot, at four dots to a row.
   The first frame says what a row stands for in each pleat, and that holds for the whole reel.
+  To lay two reels side by side, give both logs the same `scale` row, as in `scale, 12.5, 3`. Its
+  numbers are used just as you wrote them, and don't change what matches, the cards or the warm color.
 - **Cards** come when a measurement that had missed matches three sessions in a row, when one that
   had matched three in a row misses three in a row, when every pleat first matches, after a long gap
   in the log, and when the warm pleat settles. A card says "In March" only if all of that month's
@@ -122,11 +125,16 @@ has a session gets one frame. Its heading numbers its sessions, and its caption 
 - A note in the last column can't be just a number, since the end of `1,200` would look the same.
 - A quoted cell may have several lines. So a stray quote, as in `"oops`, and a later one, as in `3"`, can
   hide the rows between them if none of those has a good date. They show up in the caption.
+- A later line of a quoted cell can't read like a `scale` row, as `scale, 80` does. `scale, slowly` is
+  fine, so a `scale` row can still be hidden if the later quote comes before its first number.
 - No rule can always tell a slow climb from scatter. A very slow climb can pass for steady, as can one
   that follows a dip, and a level pleat can miss by chance.
 - If an example is 0 and has no margin, only identical readings can settle, since 5% of 0 is 0.
-- One wild reading flattens its pleat in the other frames, with no warning. The heights stay true to
-  the scale. With `--by`, that only happens if it's a period's typical reading.
+- If its scale is left blank, one wild reading flattens its pleat in the other frames, with no warning.
+  The heights stay true to the scale. With `--by`, that only happens if it's a period's typical reading.
+- The picture has room for three rows above the outline, and three below. If your `scale` would put a
+  pleat beyond them, the log is refused, and the message suggests a scale that fits. With `--by`, only
+  the typical readings have to fit.
 
 ## What's proved, and what's tested
 The proofs start from the log as it was read, and stop at the numbers that are handed over to be drawn
@@ -142,6 +150,9 @@ or put into words. They're about runs that finish, and don't rule out a crash.
 - **Heights.** Each pleat is given its own reading's exact height, to the nearest dot, on one scale for
   the whole reel, and a blank is given none. A larger number never gets a lower height, and each is
   within the three rows that the picture allows.
+- **Chosen scales.** A scale that you choose is used exactly. One that you leave blank is worked out from
+  that pleat alone, and always fits. A log that was read is refused exactly if a pleat wouldn't fit, and
+  before anything is put on film. No scale changes what matches, when a pleat is steady, or which is warm.
 - **The warm pleat.** The pleats that are found to have settled, and the sessions that they're steady
   from, are exactly those of the three steps above. In each frame, the warm ink is given to the pleat
   that has been steady longest (the leftmost, in a tie) if it's steady by then, and to no other.
@@ -171,5 +182,8 @@ or put into words. They're about runs that finish, and don't rule out a crash.
   slow model's, with and without `--by`.
 - That the warm ink reaches the warm pleat's dough and labels, and nothing else, and that it's the only
   warm color in each of the three palettes. The tests decode the codes that are printed.
-- That a scale is fine enough to show the misses. The proofs would allow one that made every pleat flat.
-- The rounding of a scale, the gaping and leaning, the grain, and the options and exit codes.
+- That a chosen scale changes no word of a card. Reels are compared with and without the `scale` row.
+- That a worked-out scale is fine enough to show the misses. The proofs would allow one that made every
+  pleat flat.
+- The rounding of a worked-out scale, and that the scale which a refusal suggests does fit.
+- The gaping and leaning, the grain, and the options and exit codes.
