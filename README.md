@@ -138,30 +138,33 @@ has a session gets one frame. Its heading numbers its sessions, and its caption 
 
 ## What's proved, and what's tested
 The proofs start from the log as it was read, and stop at the numbers that are handed over to be drawn
-or put into words. They're about runs that finish, and don't rule out a crash.
+or put into words. They're about runs that finish, and don't rule out a crash. With `--by`, the rules for
+heights, scales, warmth and cards go by frames and typical readings, but gaps are still between sessions.
 
 **Proved,** for every log:
 - **Frames.** The sessions are in order of date, and each counts in exactly one frame: its own, or with
   `--by`, the one that holds all of its period's sessions and no others. Each frame is made once, in order.
 - **Typical readings.** A pleat's reading was logged in its frame, is the middle one by the rule above,
   and is only missing if all were blank. The word "matches" is chosen for it exactly when more than half
-  of the frame's readings match. With `--by`, the points below are about frames and typical readings,
-  except that gaps are between sessions.
+  of the frame's readings match.
 - **Heights.** Each pleat is given its own reading's exact height, to the nearest dot, on one scale for
   the whole reel, and a blank is given none. A larger number never gets a lower height, and each is
   within the three rows that the picture allows.
 - **Chosen scales.** A scale that you choose is used exactly. One that you leave blank is worked out from
-  that pleat alone, and always fits. A log that was read is refused exactly if a pleat wouldn't fit, and
-  before anything is put on film. No scale changes what matches, when a pleat is steady, or which is warm.
+  that pleat alone, and always fits. If a pleat wouldn't fit, the log is refused before the reel begins.
+  Once a log has been read, nothing else can get it refused. No scale changes what matches, when a pleat
+  is steady, or which is warm.
 - **The warm pleat.** The pleats that are found to have settled, and the sessions that they're steady
   from, are exactly those of the three steps above. In each frame, the warm ink is given to the pleat
   that has been steady longest (the leftmost, in a tie) if it's steady by then, and to no other.
-- A pleat that has settled has at least its last five readings, all beyond the margin on the same side
-  of the example. Readings that rise at every step, or fall at every step, count as moving, and equal
-  ones as at rest. In each frame that its cards count, more than half of what was logged is within one
-  margin of the reading that's shown.
+- **A real difference.** If a pleat has settled, its last five sessions all miss the example on the same
+  side, with no blanks. In each frame that its cards count, more than half of what was logged is within
+  one margin of the reading that's shown.
+- **Moving or at rest.** Step 2 compares up to ten readings. The pleat is moving if they rise all the way
+  or fall all the way, and at rest if they're all equal. A climb in just the last few can pass for rest.
 - **Turning points.** Each match, drift, first full match, long gap and settling of the warm pleat that
-  calls for a card is found, at the right session, and nothing else is.
+  calls for a card is found, at the right session, and nothing else is. A match gets no second card after
+  a lapse of one or two sessions, and a log with one pleat gets none for a full match.
 - **Their numbers.** A match or a drift counts all of its sessions in a row, and without `--by`, it
   speaks for a month exactly when it covers all of that month's sessions. A gap has the true number of
   days, with no session inside it. A settled pleat's range is the lowest and the highest of the readings
@@ -172,6 +175,9 @@ or put into words. They're about runs that finish, and don't rule out a crash.
   their line. The frames are compared with the rows of shuffled and damaged logs, and stray commas and
   ditto marks are tried in each kind of row. A slip that makes another good row isn't caught, and
   "Limits" lists those that are known.
+- That each pleat gets the example, margin and scale from its own column, and that a blank margin is 5%.
+- That a row is four dots, and that the picture allows three rows each way. The proofs take both numbers
+  from the code.
 - That each frame is printed, with its date, its labels and its heights as dots, and so are the key and
   the example's frame. The tests read the dots back from the printed characters, for many counts and
   widths of pleat, with decimals and blanks.
@@ -180,8 +186,9 @@ or put into words. They're about runs that finish, and don't rule out a crash.
 - The cards' words, and that each is printed once, in order, before its frame. That includes the opening
   card's dates, the closing card's counts, and which pleats it names. Every word is compared with a
   slow model's, with and without `--by`.
-- That the warm ink reaches the warm pleat's dough and labels, and nothing else, and that it's the only
-  warm color in each of the three palettes. The tests decode the codes that are printed.
+- That the warm ink reaches just the warm pleat's dough and labels, and that it's the only warm color in
+  each of the three palettes. The tests decode the codes that are printed. A character has only one
+  color, so the outline is warm too where it shares one with that dough.
 - That a chosen scale changes no word of a card. Reels are compared with and without the `scale` row.
 - That a worked-out scale is fine enough to show the misses. The proofs would allow one that made every
   pleat flat.
