@@ -65,3 +65,57 @@ These look deliberate, but could hurt a user. I saw each one. The example is 120
   years 0 and 9999.
 - Large logs: a million sessions by week (2 s), 10,000 frames (6 s), 1,000 pleats at the largest numbers,
   and a note of 1 MB (each under 1 s).
+
+## 6 January 2027: a second look, at cards, commas and the terminal (857ef67)
+One new bug, which should be rare. The code hasn't changed since the review above, so its two still stand.
+
+### Bugs
+**1. A decimal comma gets through if many digits follow it, and the reading loses its fraction.** This is
+two thirds, as a spreadsheet with decimal commas might give it:
+
+    date,hit rate,note
+    example,0.67
+    2026-01-05,0,666666666666667
+
+- Right answer: a refusal at line 3. README.md says, "A note in the last column can't be just a number",
+  and NOTES.md says so too. Both `0,6666666666667` and `0.666666666666667` are refused.
+- What it did: exit 0, with a reading of 0, "▼ 0.67", the caption “666666666666667”, and "0 of 1 pleat
+  matched", though two thirds is a match. A note of `9223372036854` is refused, but `9223372036855` isn't,
+  and nor is `0.1234567`.
+
+### For the owner to decide
+These follow a ticket or a stated limit, or look deliberate, but could hurt a user. I saw each one. The
+example is 120 unless another is given.
+1. **A comma in the `card` row can make a card false.** Under `date,spill,gap`, with examples of 0, the row
+   `card,at last, the filling stayed in` gives its second half to the gap. When the gap comes to match, the
+   card says "In March, the filling stayed in.", though the spill is 9 in every session.
+2. **A decimal comma before a unit isn't caught.** Under `date,water (%),note`, `margin,0,5%` sets a margin
+   of 0, and the `5%` is never shown. So 70.3 misses an example of 70. Both `0,5` and `0.5%` are refused.
+   Likewise, a session's `126,5 bpm` is read as 126, and matches.
+3. **One blank at the end takes away all of the warmth.** 19 sessions at 100 give 15 steady frames. Add
+   `2026-01-20,,Forgot the metronome.` and there are none, and no "This part was yours."
+4. **Rows that are pasted twice can make a pleat steady.** Three days of 100, 103 and 101, pasted again
+   without their header, get "This part was yours.", with no warning of the repeat.
+5. **A log that's kept newest first plays each day backward.** The days are sorted, but one day's 120, 110
+   and 95 stay in that order. So the closing card says that the last session missed, though it was the 120.
+6. **The typical reading can be the only one on its side.** By week, 110, 110, 110, 131, 100, 100 and 100
+   show as 131 and "▲ 11", though six of the seven were too low.
+7. **A pleat that matches half of the time can be called yours.** By day, 119 and 113 on each of five days
+   get "This part was yours."
+8. **With 16 colors, as for `TERM=xterm`, the sepia is the terminal's yellow,** and the warm pleat is bright
+   red. So the whole reel may look warm.
+9. **A direction mark in a note is printed as �.** Pasted Hebrew or Arabic can have one, such as U+200F.
+
+### What I tried, and found right
+- 2,000 generated logs against a model of my own for the cards, with 1 to 8 pleats, blanks, shuffled rows,
+  gaps near 21 days, several years, and with and without each `--by`. Every word of the turning-point and
+  closing cards agreed, and so did their places. So did the headings, the captions, the counts such as
+  "4 of 7", and which label has the warm color. No card was warm, and each reel's lines were of one width.
+- The sample on a terminal, with each palette, `NO_COLOR`, `TERM=dumb` and `--color never`.
+- `--pause` into a pipe (each frame arrives on time), stopped by a signal, and with the log replaced while
+  it plays. Also wrong and clashing options, a folder as the log, and a full disk (a message, and exit 101).
+- Odd numbers, dates and headings, quotes within notes, lone CRs, and line numbers after a quoted cell of
+  several lines. Wide, combining and joined characters in labels and titles caused no panic.
+- README.md's picture is in the sample's reel, its log plays, and `--sample-log` plays as `--sample` does.
+- Large logs: a million sessions on one day by day, and a note of 200,000 lines (each under 1 s), and 9,856
+  months with some 10,000 long gaps (8 s).
