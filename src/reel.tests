@@ -992,3 +992,50 @@ test "a scale changes no match, no card and no warmth" (
     expect has_warm_dough(frame) == has_warm_dough(usual[at])
   }
 }
+
+test "one blank at the end leaves the warmth where it was" {
+  expect cards_and_warmth(tempo_log(List.filled(5, 100)) + "2026-03-06,") == [
+    "By 5 March, the tempo had found its own place. 100 bpm, 5 sessions in a row",
+    "No. 5: tempo 100 bpm ▼ 20 ◆ steady",
+    "This part was yours. tempo: 100 bpm for the last 5 measured sessions, where the example was 120 bpm",
+  ]
+
+  said = cards_and_warmth(tempo_log(List.filled(19, 100)) + "2026-03-20,")
+  expect said.count(words => words.ends_with("◆ steady")) == 15
+}
+
+test "a pleat settles across blank weeks, unless the last three are blank" {
+  log = """
+    date, left (bpm), right (bpm)
+    example, 120, 120
+    2026-01-05, 100, 100
+    2026-01-12, 100, 101
+    2026-01-19, 100,
+    2026-01-26, 100, 100
+    2026-02-02, 100, 101
+    2026-02-09, , 100
+    2026-02-16, ,
+    2026-02-23, ,
+    """
+
+  expect cards_and_warmth(log, :week) == [
+    "By the week of 9 February 2026, the right had found its own place. typically 100 to 101 bpm, 5 measured frames in a row",
+    "No. 6: right 100 bpm ▼ 20 0 of 1 matched ◆ steady",
+    "This part was yours. right: typically 100 to 101 bpm for the last 5 measured frames, where the example was 120 bpm",
+  ]
+}
+
+test "the pleat that's steady first is the warm one, and no other stands in where it's blank" {
+  // The run of a begins first, but b is the first to have five readings.
+  rows = ["3,", ",7", ",7", "3,7", "3,7", "3,7", "3,", "3,7"]
+  log = "date,a,b\nexample,0,0\n" + rows.map(cells => "2026-01-01,{cells}\n").join("")
+  expect cards_and_warmth(log) == [
+    "By 1 January, the b had found its own place. 7, 5 sessions in a row",
+    "No. 6: b 7 ▲ 7 ◆ steady",
+    "No. 8: b 7 ▲ 7 ◆ steady",
+    [
+      "This part was yours. b: 7 for the last 6 measured sessions, where the example was 0",
+      "The a held steady too. a: 3 for the last 6 measured sessions, where the example was 0",
+    ].join(" "),
+  ]
+}
