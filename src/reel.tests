@@ -1039,3 +1039,38 @@ test "the pleat that's steady first is the warm one, and no other stands in wher
     ].join(" "),
   ]
 }
+
+// Each reading has a caption of its own, to be known by. `blanks` says how many blank sessions come
+// before each one, and after the last.
+fn log_with_blanks(readings: [Int], blanks: [Choice]) -> Text {
+  var log = "date,a,note\nexample,0\nmargin,2\n"
+  for at in 0..=readings.size {
+    log += "2026-01-01,,blank\n".repeat(blanks.get(at) else 0)
+    if readings.get(at) is some(reading) { log += "2026-01-01,{reading},try {at}\n" }
+  }
+
+  log
+}
+
+fn caption_of(frame: [Line]) -> Text {
+  words_in(frame).cut_text("“").1 else panic("the frame has no caption")
+}
+
+fn steady_captions(log: Str) -> List<Text> {
+  session_frames(log)
+    .filter(frame => is_warm(frame) or words_in(frame).contains("steady"))
+    .map(frame => caption_of(frame))
+}
+
+test "blank sessions never change which are steady, unless the log ends with three" (
+  walk: Walk,
+  blanks: [Choice; 17],
+) {
+  readings = walk.readings().filter_map(reading => reading)
+  steady = steady_captions(log_with_blanks(readings, blanks))
+  if blanks[readings.size] == 3 {
+    expect steady.is_empty()
+  } else {
+    expect steady == steady_captions(log_with_blanks(readings, []))
+  }
+}
