@@ -16,14 +16,15 @@
    that of its own day, week or month. Frames are in order of date, with a labeled pleat for each
    measurement.
 5. If my log has a mistake, I'm told where, and I never get a reel that was drawn from a guess.
-6. No frame is warm or marked steady unless that pleat is at rest in it and in every later frame.
-   README.md says what "at rest" and "settled" mean.
+6. No frame is warm or marked steady unless that pleat is at rest in it and in every later frame where
+   it was measured. README.md says what "at rest" and "settled" mean.
 7. No card calls a pleat mine, steady or in its own place unless it has settled.
 8. With `--by`, each pleat shows a reading from its period, and says "matches" exactly when more than
    half of that period's readings match.
 9. With `--by`, no pleat is warm or called mine unless its typical readings have settled, with most
    readings close to them in each of those frames.
 10. With `--by`, a card never claims for every session what's only typical.
+11. A blank never counts as a match, a miss or a steady reading, and no card speaks as if it did.
 
 ## Other rules that a user would notice
 - Sessions are sorted by date. Those of one day keep the log's order, and each counts as a session.

@@ -93,10 +93,10 @@ commas, as in 1200.5, and put quotes around any words that have a comma.
   had matched three in a row misses three in a row, when every pleat first matches, after a long gap
   in the log, and when the warm pleat settles. A card says "In March" only if all of that month's
   sessions bear it out, and otherwise it gives the day.
-- **The warm color** goes to a pleat that has settled. If several have, only the one that has been
-  steady longest is warm, and the closing card names the others.
-  1. A pleat's *closing run* is the longest run of sessions to the end of the log with no blanks, all
-     outside the example's margin, and within one margin of each other.
+- **The warm color** goes to a pleat that has settled. If several have, only the one that's steady from
+  the earliest frame is warm, and the closing card names the others.
+  1. A pleat's *closing run* is the longest run of sessions to the end of the log that are all outside
+     the example's margin, and within one margin of each other.
   2. Each session of that run is judged, from its fifth on. Take the run's last ten readings up to and
      including that session, or all if there are fewer. Compare each with every later one, and count
      the pairs that rise and those that fall. If the counts differ by at least half of all the pairs,
@@ -104,6 +104,11 @@ commas, as in 1200.5, and put quotes around any words that have a comma.
   3. A pleat has *settled* if it's at rest in the last session. It's *steady* from the first session
      of that final unbroken rest, which is where the warm color and the mark `◆ steady` begin. Its
      cards count from four sessions before that.
+- **Blanks** are passed over, so a pleat's settling goes by just the sessions in which it was measured.
+  - A pleat that's blank in each of the last three sessions hasn't settled.
+  - Where the warm pleat is blank, nothing is warm or marked steady.
+  - A card says "5 measured sessions" if a blank lies among those that it counts, or on the closing
+    card, after them.
 
 ## One frame for each day, week or month
 With `--by day`, `--by week` or `--by month`, each calendar day, week (Monday to Sunday) or month that

@@ -2,6 +2,7 @@
 import time
 import ./facts { Fact, Spread }
 import ./footage { Footage }
+import ./measured { Span }
 import ./practice { Measure, date_text, number_text }
 import ./settling { Settled }
 import ./turning_points { Streak }
@@ -53,7 +54,11 @@ fn counted(footage: Footage) -> Str {
   if footage.by is none { "session" } else { "frame" }
 }
 
-fn in_a_row(footage: Footage, count: Int) -> Text { "{count} {counted(footage)}s in a row" }
+// As in "5 sessions", or "5 measured sessions" if a blank was passed over.
+fn count_text(footage: Footage, span: Span) -> Text {
+  which = if span.has_blank() { "measured " } else { "" }
+  "{span.count} {which}{counted(footage)}s"
+}
 
 fn turn_statement(
   footage: Footage,
@@ -88,7 +93,7 @@ fn turn_statement(
     ""
   }
 
-  count = in_a_row(footage, turn.end - turn.start)
+  count = "{turn.end - turn.start} {counted(footage)}s in a row"
 
   stop = if [".", "!", "?"].any(mark => event.ends_with(mark)) { "" } else { "." }
   Statement {
@@ -121,7 +126,7 @@ fn statement_of(footage: Footage, fact: Fact) -> Statement {
       measure = footage.tracks[spread.measure].measure
       Statement {
         words: "By {frame_text(footage, fact.at)}, the {measure.name} had found its own place.",
-        evidence: "{range_text(footage, spread)}, {in_a_row(footage, spread.count)}",
+        evidence: "{range_text(footage, spread)}, {count_text(footage, spread.span)} in a row",
       }
     }
   }
@@ -156,7 +161,7 @@ fn settled_evidence(footage: Footage, settled: Settled) -> Text {
   spread = facts.spread_until(footage.tracks, settled, footage.frames.size)
   range = range_text(footage, spread)
   example = measure.with_unit(measure.target.example)
-  stretch = "the last {spread.count} {counted(footage)}s"
+  stretch = "the last {count_text(footage, spread.span)}"
   "{measure.name}: {range} for {stretch}, where {footage.log.credits.theirs} was {example}"
 }
 

@@ -74,8 +74,18 @@ fn Model.in_period(self, by: Period, at: Size) -> Text {
 
 fn Model.range(self, column: Size, start: Size, end: Size) -> Text {
   values = @columns[column][start..end].filter_map(reading => reading).sorted()
-  (low, high) = (values[0], values[end - start - 1])
+  (low, high) = (values[0], values[values.size - 1])
   if low == high { "{low} g" } else { "{low} to {high} g" }
+}
+
+// How a card counts the frames that have these marks.
+fn Model.count(self, marks: Str) -> Text {
+  noun = if @by is none { "sessions" } else { "frames" }
+  if marks.has('_') {
+    "{marks.replace("_", "").size} measured {noun}"
+  } else {
+    "{marks.size} {noun}"
+  }
 }
 
 fn Logged.quiet(self, at: Size) -> Text? {
@@ -138,12 +148,13 @@ fn Model.card(self, at: Size, settled: [Settled]) -> List<Text> {
     })
   }
 
-  if settled.first() is some(warm) and at == warm.since + 4 {
-    range = @range(warm.measure, at - 4, at + 1)
+  if settled.first() is some(warm) and at == warm.steady_at {
+    range = @range(warm.measure, warm.since, at + 1)
+    five = if at == warm.since + 4 { "5" } else { "5 measured" }
     event = "the {names[warm.measure]} had found its own place."
     said.push(match @by {
-      none => "By {@day(at)}, {event} [{range}, 5 sessions in a row]"
-      some(by) => "By {@period(by, at)}, {event} [typically {range}, 5 frames in a row]"
+      none => "By {@day(at)}, {event} [{range}, {five} sessions in a row]"
+      some(by) => "By {@period(by, at)}, {event} [typically {range}, {five} frames in a row]"
     })
   }
 
@@ -171,10 +182,11 @@ fn Model.closing(self, settled: [Settled]) -> List<Text> {
   }
 
   List.filled_by(settled.size, at => {
-    Settled { measure, since } = settled[at]
+    Settled { measure, since, .. } = settled[at]
     words = if at == 0 { "This part was his." } else { "The {names[measure]} held steady too." }
     range = @range(measure, since, @dates.size)
-    "{words} [{names[measure]}: {typically}{range} for the last {@dates.size - since} {noun}s, where hers was 10 g]"
+    count = @count(@pattern(measure)[since..])
+    "{words} [{names[measure]}: {typically}{range} for the last {count}, where hers was 10 g]"
   })
 }
 

@@ -1,22 +1,22 @@
 // Works out what the cards state, as plain numbers that can be proved against the log. cards.stet
 // only puts them into words.
 import ./footage { Footage, Track }
+import ./measured { Span }
 import ./practice { Amount, Measure, Session, Standing, are_in_order }
 import ./settling { Settled }
 import ./turning_points { Pause, Streak }
 
-// The lowest and the highest of a measure's readings in `count` frames in a row.
-pub data Spread { measure: Size, low: Amount, high: Amount, count: Size }
+// The lowest and the highest of a measure's readings in a span of frames.
+pub data Spread { measure: Size, low: Amount, high: Amount, span: Span }
 
-// The frames are those just before `end`.
-spec fn is_spread(tracks: [Track], spread: Spread, end: Int) -> Bool {
+spec fn is_spread(tracks: [Track], spread: Spread) -> Bool {
   if spread.measure >= tracks.size { return false }
 
-  readings = tracks[spread.measure].measure.readings
-  start = end - spread.count
-  0 <= start <= end <= readings.size
+  measure = tracks[spread.measure].measure
+  (readings, start, end) = (measure.readings, spread.span.start, spread.span.end)
+  spread.span.is_of(measure)
     and (every at in start..end {
-      readings[at] is some(value) and spread.low <= value <= spread.high
+      if readings[at] is some(value) { spread.low <= value <= spread.high }
     })
     and (any at in start..end { readings[at] == spread.low })
     and any at in start..end { readings[at] == spread.high }
@@ -27,15 +27,14 @@ spec fn is_spread(tracks: [Track], spread: Spread, end: Int) -> Bool {
 pub fn spread_until(tracks: [Track], settled: Settled, end: Size) -> Spread {
   proved require settling.has_settled(tracks, settled)
     and settled.since < end <= tracks[settled.measure].size()
-  claim is_spread(tracks, result, end)
-  claim result.measure == settled.measure and result.count == end - settled.since
+  claim is_spread(tracks, result) and result.measure == settled.measure
+  claim result.span.start == settled.since and result.span.end == end
 
-  values = tracks[settled.measure].measure.readings[settled.since..end].map(
-    reading => reading else panic("a settled measure has no blanks")
-  )
+  measure = tracks[settled.measure].measure
+  values = measure.readings[settled.since..end].filter_map(reading => reading)
   (some(low), some(high)) =
     (values.min(), values.max()) else panic("a settled measure has readings")
-  Spread { measure: settled.measure, low, high, count: end - settled.since }
+  Spread { measure: settled.measure, low, high, span: Span(measure, settled.since, end) }
 }
 
 // No session outside the streak is in the month in which it began.
@@ -86,8 +85,9 @@ spec fn is_in_log(footage: Footage, fact: Fact) -> Bool {
     :full_match => tracks.size > 1 and turning_points.is_first_full_match(footage, fact.at)
     :own_place(spread) => settling.is_warm(tracks, spread.measure, fact.at)
       and settling.steady_from(tracks[spread.measure]) == fact.at
-      and spread.count == 5
-      and is_spread(tracks, spread, fact.at + 1)
+      and spread.span.count == 5
+      and spread.span.end == fact.at + 1
+      and is_spread(tracks, spread)
   }
 }
 
@@ -151,7 +151,7 @@ pub fn find(footage: Footage, settled: [Settled]) -> List<Fact> {
   }
 
   if settled.first() is some(first) {
-    at = first.steady_at()
+    at = first.steady_at
     found.push(Fact { at, event: :own_place(spread_until(footage.tracks, first, at + 1)) })
   }
 

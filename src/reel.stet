@@ -1,22 +1,23 @@
 // Puts a practice log on film.
 import ./cards
 import ./film { Film }
-import ./footage { Footage }
+import ./footage { Footage, Track }
 import ./frames { Stage }
 import ./ink { Line }
 import ./scale
 import ./settling { Settled }
 
-// Only the pleat that settled first is warm, and only once it has shown itself to be steady.
-fn warm_pleat(settled: [Settled], frame: Size) -> Size? {
-  claim if result is some(pleat) {
-    settled.size > 0 and pleat == settled[0].measure and frame >= settled[0].since + 4
+// Only the pleat that was steady first is warm, from then on, in the frames where it was measured.
+fn warm_pleat(tracks: [Track], settled: [Settled], frame: Size) -> Size? {
+  proved require settling.is_ranking(tracks, settled)
+  claim if result is some(pleat) { pleat < tracks.size }
+  claim every pleat in 0..tracks.size {
+    (result == pleat) == settling.is_warm(tracks, pleat, frame)
   }
 
-  claim (result is none) == (settled.is_empty() or frame < settled[0].since + 4)
-
   first = try settled.first()
-  if frame >= first.steady_at() { first.measure } else { none }
+  is_measured = tracks[first.measure].measure.readings[frame] is not none
+  if is_measured and frame >= first.steady_at { first.measure } else { none }
 }
 
 // Passes each frame and each card to `show` as it's made. If a chosen scale is too small, it fails
@@ -38,7 +39,7 @@ pub fn play(footage: Footage, show: fn([Line])) {
   show(film.next_frame(stage.example_frame(footage)))
   for at, statements in cards.at_turning_points(footage, settled) {
     if not statements.is_empty() { show(film.next_frame(stage.card(statements))) }
-    show(film.next_frame(stage.frame(footage, at, warm_pleat(settled, at))))
+    show(film.next_frame(stage.frame(footage, at, warm_pleat(footage.tracks, settled, at))))
   }
 
   show(film.next_frame(stage.card(cards.closing(footage, settled))))

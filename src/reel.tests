@@ -428,11 +428,15 @@ test "a pleat that rests, moves and rests again is only steady in its final rest
 // README.md's rule, for an example of 0 with a margin of 2, worked out the slow way. Returns the
 // position of the first steady session.
 fn model_steady_from(readings: [Int?]) -> Int? {
-  var run = List<Int>()
+  if readings.last_items(3).all(reading => reading is none) { return none }
+
+  var run = List<Int>(), sessions = List<Int>()
   for start in reverse 0..readings.size {
     rest = readings[start..].filter_map(reading => reading)
-    has_no_blanks = rest.size == readings.size - start
-    if has_no_blanks and rest.all(a => a.abs() > 2 and rest.all(b => a - b <= 2)) { run = rest }
+    if readings[start] is not none and rest.all(a => a.abs() > 2 and rest.all(b => a - b <= 2)) {
+      run = rest
+      sessions.insert(0, start)
+    }
   }
 
   var steady_from: Int? = none
@@ -446,7 +450,7 @@ fn model_steady_from(readings: [Int?]) -> Int? {
     if F64(signs.sum().abs()) >= F64(signs.size) / 2.0 {
       steady_from = none
     } else if steady_from is none {
-      steady_from = readings.size - run.size + count - 1
+      steady_from = sessions[count - 1]
     }
   }
 
@@ -496,6 +500,11 @@ fn Walk.readings(self) -> List<Int?> {
   readings
 }
 
+// The sessions from `first` on that aren't blank.
+fn measured_from(readings: [Int?], first: Int) -> List<Int> {
+  List.filled_by(readings.size - first, at => first + at).filter(at => readings[at] is not none)
+}
+
 type SessionCount = Int where 4 <= it <= 16
 
 test "only a pleat at rest to the end is warm, and only settled ones get cards" (
@@ -509,9 +518,9 @@ test "only a pleat at rest to the end is warm, and only settled ones get cards" 
     log += "2026-03-{(at + 1).zero_pad(2)},{cells.join(",")}\n"
   }
 
-  var settled = List<(Int, Text)>()
+  var settled = List<(Int, Text, Size)>()
   for at, name in ["a", "b"] {
-    if model_steady_from(columns[at]) is some(first) { settled.push((first, name)) }
+    if model_steady_from(columns[at]) is some(first) { settled.push((first, name, at)) }
   }
 
   settled.sort()
@@ -519,18 +528,19 @@ test "only a pleat at rest to the end is warm, and only settled ones get cards" 
   marked = said.filter(words => words.starts_with("No. "))
   places = said.filter(words => words.contains("own place"))
   closing = said[said.size - 1]
-  some((first, warm)) = settled.first() else {
+  some((first, warm, warm_column)) = settled.first() else {
     expect marked.is_empty() and places.is_empty() and closing.starts_with("In the last session")
     return
   }
 
-  expect marked.size == sessions - first and places.size == 1
-  for at, words in marked { expect words.starts_with("No. {first + at + 1}: {warm} ") }
+  steady = measured_from(columns[warm_column], first)
+  expect marked.size == steady.size and places.size == 1
+  for at, words in marked { expect words.starts_with("No. {steady[at] + 1}: {warm} ") }
   expect places[0].contains("By {first + 1} March, the {warm} had found its own place.")
   expect closing.starts_with("This part was yours. {warm}: ")
   expect closing.count("held steady too") == settled.size - 1
   expect closing.split_text("for the last ").list()[1..].map(rest => rest.cut(' ').0.to_int())
-    == settled.map(((from, _)) => some(sessions - from + 4))
+    == settled.map(((from, _, at)) => some(measured_from(columns[at], from).size + 4))
 }
 
 // A frame's number, its date and the numbers under its pleats, with none for a blank.
@@ -821,11 +831,11 @@ test "the frames of days, weeks and months, and their warmth, follow a plain mod
   sessions = sessions_by_frame(by, rows.map(row => row.date))
   readings = sessions.map(held => held.filter_map(at => rows[at].reading))
 
-  // A scattered frame ends a closing run, as a blank does.
+  // A scattered frame ends a closing run, as a match does.
   steady_from = model_steady_from(readings.map(values => {
     middle = try typical_of(0, values)
     near = values.count(value => (value - middle).abs() <= 2)
-    if near > values.size - near { some(middle) } else { none }
+    if near > values.size - near { some(middle) } else { some(0) }
   }))
 
   frames = session_frames(log, by)
@@ -838,7 +848,7 @@ test "the frames of days, weeks and months, and their warmth, follow a plain mod
     }
 
     var words = "No. {numbers} {period_name(by, rows[held[0]].date)} a {model_labels(readings[at])}"
-    is_steady = steady_from is some(first) and at >= first
+    is_steady = steady_from is some(first) and at >= first and not readings[at].is_empty()
     if is_steady { words += " ◆ steady" }
     if held.last_where(row => rows[row].note != "") is some(row) { words += " “{rows[row].note}”" }
 

@@ -1,34 +1,54 @@
 // Decides whether a pleat has settled in a place of its own, which is what earns the warm color.
 import ./footage { Track }
+import ./measured
 import ./practice { Amount, Measure, Target }
 import ./typical
 
 const frames_to_settle = 5
 const readings_to_compare = 10
+const blanks_to_lapse = 3
+
+// A pleat is judged on a list of these, with one for each frame in which it was measured. It's
+// scattered unless most of what was logged in that frame is within one margin of it.
+data Reading { value: Amount, is_scattered: Bool }
 
 // The spec functions here are README.md's rule. They use none of the code's functions or constants,
 // so that a slip in the code can't change the rule too.
 
-// From the frame `since` to the end of the reel, each reading is there, is outside the example's
-// margin, and is within one margin of each of the others, and of most that were logged in its
-// frame.
-spec fn stays_apart(track: Track, since: Int) -> Bool {
-  (target, readings) = (track.measure.target, track.measure.readings)
+spec fn judged(track: Track) -> [Reading] {
+  measured.all_frames(track.measure).map(frame => reading_in(track, frame))
+}
+
+spec fn reading_in(track: Track, frame: Int) -> Reading {
+  some(some(value)) = track.measure.readings.get(frame) else {
+    return Reading { value: 0, is_scattered: true }  // A blank is never judged.
+  }
+
+  Reading {
+    value,
+    is_scattered: not typical.most_are_near(track.measure.target, track.logged[frame], value),
+  }
+}
+
+// From `since` on, no reading is scattered, and each is outside the example's margin, and within
+// one margin of each of the others.
+spec fn stays_apart(target: Target, readings: [Reading], since: Int) -> Bool {
   0 <= since <= readings.size and every i in since..readings.size {
-    readings[i] is some(a)
+    a = readings[i].value
+    not readings[i].is_scattered
       and (a.units - target.example.units).abs() > target.margin.units
-      and typical.most_are_near(target, track.logged[i], a)
       and every j in since..readings.size {
-        readings[j] is some(b) and a.units - b.units <= target.margin.units
+        a.units - readings[j].value.units <= target.margin.units
       }
   }
 }
 
 // The closing run is the longest that stays apart.
-spec fn closing_run_start(track: Track) -> Int {
-  claim 0 <= result <= track.size()
+spec fn closing_run_start(target: Target, readings: [Reading]) -> Int {
+  claim 0 <= result <= readings.size
 
-  range_list(0, track.size()).find_where(since => stays_apart(track, since)) else track.size()
+  range_list(0, readings.size).find_where(since => stays_apart(target, readings, since))
+    else readings.size
 }
 
 // Of the pairs that the first `count` values make with later ones, how many more rise than fall.
@@ -46,19 +66,36 @@ spec fn has_trend(values: [Amount]) -> Bool {
   4 * net_rises(values, values.size).abs() >= values.size * (values.size - 1)
 }
 
-// The frame is at least the run's fifth, and the run's last ten readings up to it have no trend.
-spec fn rests(readings: [Amount?], run_start: Int, frame: Int) -> Bool {
+// The reading is at least the run's fifth, and the run's last ten up to it have no trend.
+spec fn rests(readings: [Reading], run_start: Int, at: Int) -> Bool {
   0 <= run_start
-    and run_start + 4 <= frame < readings.size
-    and not has_trend(readings[max(run_start, frame - 9)..frame + 1].filter_map(reading => reading))
+    and run_start + 4 <= at < readings.size
+    and not has_trend(readings[max(run_start, at - 9)..at + 1].map(reading => reading.value))
 }
 
-// The measure is at rest in this frame and in every later one. Nothing else may be called steady.
+// The measure is at rest in this reading and in every later one.
+spec fn stays_at_rest(target: Target, readings: [Reading], at: Int) -> Bool {
+  opaque
+  start = closing_run_start(target, readings)
+  0 <= at < readings.size and every later in at..readings.size { rests(readings, start, later) }
+}
+
+// The measure has a reading in at least one of the last three frames.
+spec fn was_measured_lately(track: Track) -> Bool {
+  any frame in max(track.size() - 3, 0)..track.size() { track.measure.readings[frame] is not none }
+}
+
+// Nothing else may be called steady.
 pub spec fn is_steady(track: Track, frame: Int) -> Bool {
   opaque
-  start = closing_run_start(track)
   0 <= frame < track.size()
-    and every later in frame..track.size() { rests(track.measure.readings, start, later) }
+    and track.measure.readings[frame] is not none
+    and was_measured_lately(track)
+    and stays_at_rest(
+      track.measure.target,
+      judged(track),
+      measured.count_before(track.measure, frame),
+    )
 }
 
 // The first frame in which the measure is steady, if it has settled.
@@ -66,7 +103,8 @@ pub spec fn steady_from(track: Track) -> Int? {
   opaque
 
   claim every frame in 0..track.size() {
-    is_steady(track, frame) == (result is some(first) and first <= frame)
+    is_steady(track, frame)
+      == (result is some(first) and first <= frame and track.measure.readings[frame] is not none)
   }
 
   claim if result is some(first) { 0 <= first < track.size() }
@@ -74,11 +112,11 @@ pub spec fn steady_from(track: Track) -> Int? {
   range_list(0, track.size()).find_where(frame => is_steady(track, frame))
 }
 
-// The pleat is steady by this frame, no other was steady sooner, and none to its left as soon.
+// The pleat is steady in this frame, no other was steady sooner, and none to its left as soon.
 pub spec fn is_warm(tracks: [Track], pleat: Int, frame: Int) -> Bool {
   0 <= pleat < tracks.size
     and steady_from(tracks[pleat]) is some(first)
-    and first <= frame
+    and is_steady(tracks[pleat], frame)
     and every other, track in tracks {
       if steady_from(track) is some(rival) { first < rival or (first == rival and pleat <= other) }
     }
@@ -92,29 +130,37 @@ fn is_scattered(target: Target, logged: [Amount], center: Amount) -> Bool {
   2 * near <= logged.size
 }
 
-// Returns the first frame from which the readings stay apart.
-fn start_of_last_plateau(track: Track) -> Size {
-  claim stays_apart(track, result)
-  claim result == 0 or not stays_apart(track, result - 1)
-  claim result == closing_run_start(track)
+fn readings_in(track: Track, frames: [Int]) -> List<Reading> {
+  proved require frames == measured.all_frames(track.measure)
+  claim result == judged(track)
 
-  (target, readings) = (track.measure.target, track.measure.readings)
-  some(some(last)) = readings.last() else return readings.size
-  var low = last, high = last
+  frames.map(frame => {
+    value = track.measure.readings[frame] else panic("a measured frame has a reading")
+    Reading { value, is_scattered: is_scattered(track.measure.target, track.logged[frame], value) }
+  })
+}
+
+// Returns the first position from which the readings stay apart.
+fn start_of_last_plateau(target: Target, readings: [Reading]) -> Size {
+  claim stays_apart(target, readings, result)
+  claim result == 0 or not stays_apart(target, readings, result - 1)
+  claim result == closing_run_start(target, readings)
+
+  last = readings.last() else return 0
+  var low = last.value, high = last.value
   for at in reverse 0..readings.size {
     invariant every i in at..readings.size {
-      readings[i] is some(value)
-        and low <= value <= high
-        and target.standing(value) == :missed
-        and typical.most_are_near(target, track.logged[i], value)
+      low <= readings[i].value <= high
+        and target.standing(readings[i].value) == :missed
+        and not readings[i].is_scattered
     }
 
-    invariant any i in min(at, readings.size - 1)..readings.size { readings[i] == low }
-    invariant any i in min(at, readings.size - 1)..readings.size { readings[i] == high }
+    invariant any i in min(at, readings.size - 1)..readings.size { readings[i].value == low }
+    invariant any i in min(at, readings.size - 1)..readings.size { readings[i].value == high }
 
-    value = readings[at] else return at + 1
-    if is_scattered(target, track.logged[at], value) { return at + 1 }
+    if readings[at].is_scattered { return at + 1 }
 
+    value = readings[at].value
     low = min(low, value)
     high = max(high, value)
     if target.standing(value) == :matched or high.units - low.units > target.margin.units {
@@ -160,55 +206,69 @@ fn is_moving(values: [Amount]) -> Bool {
   2 * (rises - falls).abs() >= pairs
 }
 
-// A frame of the plateau is judged from its fifth on, by the plateau's last ten readings so far.
-fn is_at_rest(readings: [Amount?], plateau_start: Size, frame: Size) -> Bool {
-  require frame < readings.size
-  claim result == rests(readings, plateau_start, frame)
+// The plateau is judged from its fifth reading on, by its last ten so far.
+fn is_at_rest(readings: [Reading], plateau_start: Size, at: Size) -> Bool {
+  require at < readings.size
+  claim result == rests(readings, plateau_start, at)
 
-  if frame + 1 - plateau_start < frames_to_settle { return false }
-  recent = readings[plateau_start..frame + 1].last_items(readings_to_compare)
-  not is_moving(recent.filter_map(reading => reading))
+  if at + 1 - plateau_start < frames_to_settle { return false }
+  recent = readings[plateau_start..at + 1].last_items(readings_to_compare)
+  not is_moving(recent.map(reading => reading.value))
 }
 
-// If a measure is at rest in the last frame, returns the frame that its cards count from.
-// That's four before its final unbroken rest began.
-fn settled_since(track: Track) -> Size? {
-  claim if result is some(since) { since + 5 <= track.size() and stays_apart(track, since) }
-
-  // It's steady in all of its final rest, and nowhere else.
-  claim every frame in 0..track.size() {
-    is_steady(track, frame) == (result is some(since) and frame >= since + 4)
+// If the last reading is at rest, returns the position at which that unbroken rest began.
+fn start_of_final_rest(target: Target, readings: [Reading]) -> Size? {
+  claim if result is some(first) {
+    first < readings.size and stays_apart(target, readings, first - 4)
   }
 
-  claim if result is some(since) {
-    steady_from(track) == since + 4
-  } else {
-    steady_from(track) is none
+  claim every at in 0..readings.size {
+    stays_at_rest(target, readings, at) == (result is some(first) and first <= at)
   }
 
-  readings = track.measure.readings
-  plateau_start = start_of_last_plateau(track)
+  plateau_start = start_of_last_plateau(target, readings)
   var rest_start = readings.size
   while rest_start > 0 and is_at_rest(readings, plateau_start, rest_start - 1) {
-    invariant every frame in rest_start..readings.size { rests(readings, plateau_start, frame) }
+    invariant every at in rest_start..readings.size { rests(readings, plateau_start, at) }
 
     rest_start -= 1
   }
 
-  if rest_start == readings.size { none } else { rest_start - (frames_to_settle - 1) }
+  if rest_start == readings.size { none } else { rest_start }
 }
 
-// `measure` is a position in the log's measures, and in the footage's tracks.
-pub data Settled { measure: Size, since: Size }
+// `measure` is a position in the log's measures, and in the footage's tracks. Its cards count from
+// the frame `since`, and it's first steady in the frame `steady_at`.
+pub data Settled { measure: Size, since: Size, steady_at: Size }
 
-// The first frame of the final rest, which is the fifth that the cards count.
-pub fn Settled.steady_at(self) -> Size { @since + frames_to_settle - 1 }
-
-// The measure is first steady four frames after `since`, and stays apart from `since` on.
+// The measure is first steady four measured frames after `since`, and stays apart from `since` on.
 pub spec fn has_settled(tracks: [Track], one: Settled) -> Bool {
-  one.measure < tracks.size
-    and steady_from(tracks[one.measure]) == one.since + 4
-    and stays_apart(tracks[one.measure], one.since)
+  if one.measure >= tracks.size { return false }
+
+  track = tracks[one.measure]
+  start = measured.count_before(track.measure, one.since)
+  steady_from(track) == one.steady_at
+    and one.since < one.steady_at
+    and track.measure.readings[one.since] is not none
+    and measured.count_before(track.measure, one.steady_at + 1) == start + 5
+    and stays_apart(track.measure.target, judged(track), start)
+}
+
+fn settle(tracks: [Track], measure: Size) -> Settled? {
+  require measure < tracks.size
+  claim if result is some(one) {
+    one.measure == measure and has_settled(tracks, one)
+  } else {
+    steady_from(tracks[measure]) is none
+  }
+
+  track = tracks[measure]
+  frames = measured.frames(track.measure)
+  last = try frames.last()
+  if last < track.size() - blanks_to_lapse { return none }
+
+  at = try start_of_final_rest(track.measure.target, readings_in(track, frames))
+  Settled { measure, since: frames[at - (frames_to_settle - 1)], steady_at: frames[at] }
 }
 
 // These are all of the measures that have settled, each with its first steady frame. They're in
@@ -222,8 +282,8 @@ pub spec fn is_ranking(tracks: [Track], settled: [Settled]) -> Bool {
     })
     and every j, later in settled {
       every earlier in settled[..j] {
-        earlier.since < later.since
-          or (earlier.since == later.since and earlier.measure < later.measure)
+        earlier.steady_at < later.steady_at
+          or (earlier.steady_at == later.steady_at and earlier.measure < later.measure)
       }
     }
 }
@@ -231,56 +291,61 @@ pub spec fn is_ranking(tracks: [Track], settled: [Settled]) -> Bool {
 // Returns the measures that have settled, with the one that did so first at the front.
 pub fn find(tracks: [Track]) -> List<Settled> {
   claim every settled in result {
-    settled.measure < tracks.size and settled_since(tracks[settled.measure]) == settled.since
+    settled.measure < tracks.size and settle(tracks, settled.measure) == settled
   }
 
   claim is_ranking(tracks, result)
 
   // No measure that has settled is left out.
   claim every at, track in tracks {
-    if is_steady(track, track.size() - 1) {
+    if any frame in 0..track.size() { is_steady(track, frame) } {
       any settled in result { settled.measure == at }
     }
   }
 
   var found = List<Settled>()
-  for at, track in tracks {
+  for at in 0..tracks.size {
     invariant every one in found { one.measure < at and has_settled(tracks, one) }
 
     invariant every j in 0..found.size {
       every i in 0..j { found[i].measure < found[j].measure }
     }
 
-    if settled_since(track) is some(since) { found.push(Settled { measure: at, since }) }
+    if settle(tracks, at) is some(one) { found.push(one) }
   }
 
-  found.sorted_by(settled => settled.since)
+  found.sorted_by(settled => settled.steady_at)
 }
 
-// Nobody is told that a part is their own when it ended up matching the example, wasn't measured at
-// the end, or was swinging from too tall to too low.
-pub proof fn is_really_different(track: Track) {
-  require settled_since(track) is not none
+// Nobody is told that a part is their own when it ended up matching the example, hasn't been
+// measured lately, or was swinging from too tall to too low.
+pub proof fn is_really_different(tracks: [Track], settled: Settled) {
+  require has_settled(tracks, settled)
 
-  spec size = track.size()
-  spec (example, margin) = (track.measure.target.example.units, track.measure.target.margin.units)
-  claim size >= 5
-  claim (every at in size - 5..size {
-    track.measure.readings[at] is some(a) and a.units > example + margin
+  spec measure = tracks[settled.measure].measure
+  spec (readings, size) = (measure.readings, measure.readings.size)
+  spec (example, margin) = (measure.target.example.units, measure.target.margin.units)
+  claim readings[settled.since..].count(reading => reading is not none) >= 5
+  claim any frame in size - 3..size { readings[frame] is not none }
+  claim (every frame in settled.since..size {
+    if readings[frame] is some(a) { a.units > example + margin }
   })
-    or every at in size - 5..size {
-      track.measure.readings[at] is some(a) and a.units < example - margin
+    or every frame in settled.since..size {
+      if readings[frame] is some(a) { a.units < example - margin }
     }
 }
 
-// Nobody is told that a swing is steady. In each frame that the cards count, most of what was
-// logged is close to the reading that's shown.
-pub proof fn is_really_steady(tracks: [Track], settled: Settled, at: Size) {
-  require has_settled(tracks, settled), settled.since <= at < tracks[settled.measure].size()
+// Nobody is told that a swing or a blank is steady. In each frame that the cards count, most of
+// what was logged is close to the reading that's shown.
+pub proof fn is_really_steady(tracks: [Track], settled: Settled, frame: Size) {
+  require has_settled(tracks, settled), settled.since <= frame < tracks[settled.measure].size()
 
   spec track = tracks[settled.measure]
-  claim track.measure.readings[at] is some(shown)
-    and typical.most_are_near(track.measure.target, track.logged[at], shown)
+  claim if track.measure.readings[frame] is some(shown) {
+    typical.most_are_near(track.measure.target, track.logged[frame], shown)
+  } else {
+    not is_steady(track, frame)
+  }
 }
 
 spec fn differ_only_in_scale(a: Track, b: Track) -> Bool {

@@ -8,6 +8,8 @@ fn thumb(readings: List<Amount?>) -> Track {
   }
 }
 
+fn settled_since(track: Track) -> Size? { settle([track], 0)?.since }
+
 test "five close readings away from the example have settled" {
   expect settled_since(thumb([9, 21, 19, 19.5, 19, 18.5, 19])) == 2
   expect settled_since(thumb([10, 10, 10, 10, 10, 10])) == 0
@@ -22,12 +24,21 @@ test "a difference that isn't steady hasn't settled" {
     [19, 9, 19, 9, 19],            // the same distance, on both sides
     [19, 20.1, 19, 19, 19],        // too scattered
     [19, 18.9, 18.8, 18.8, 18.7],  // still on its way
-    [19, 19, 19, none, 19, 19],    // a blank says nothing
+    [19, 19, 19, none, 19],        // a blank isn't a fifth reading
+    [none, none],
     [19, 19, 19, 19, 19, 19, 14],  // it didn't last
     [15.2, 15.1, 15.2, 15.1, 15],  // it came within the margin
   )
 
   expect settled_since(thumb(readings)) is none
+}
+
+test "blanks are passed over, unless the last three frames have them" {
+  run: List<Amount?> = [9, none, 19, 19, 19, none, none, none, 19, 19]
+  expect settle([thumb(run + List.filled(each(0..=2), none))], 0)
+    == Settled { measure: 0, since: 2, steady_at: 9 }
+  expect settled_since(thumb(run + [none, none, none])) is none
+  expect settled_since(thumb([19, 19, 19, none, 19, 19])) == 0
 }
 
 test "a creep settles once it stops" {
