@@ -163,3 +163,25 @@ test "no session in the log contradicts a card" (stretches: List<Stretch>) {
     }
   }
 }
+
+test "a blank doesn't put off a drift or a match, and no month is named that has one" {
+  log = """
+    date, tempo (bpm), slips
+    example, 120, 0
+    2026-01-01, 120, 2
+    2026-01-08, 120, 0
+    2026-01-15, 120,
+    2026-01-29, 100, 0
+    2026-02-15, 100, 0
+    2026-03-10, , 1
+    2026-04-01, 100, 0
+    2026-04-15, 90, 1
+    2026-04-29, 100, 2
+    """
+
+  expect said(log) == [
+    "2: On 8 January, the slips matched the example. [slips: the same as the example, 3 measured sessions in a row]",
+    "2: On 8 January, every pleat matched the example. [for the first time in this log]",
+    "4: On 29 January, the tempo drifted from the example. [tempo: more than 6 bpm from the example, 5 measured sessions in a row]",
+  ]
+}
