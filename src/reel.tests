@@ -1084,3 +1084,25 @@ test "blank sessions never change which are steady, unless the log ends with thr
     expect steady == steady_captions(log_with_blanks(readings, []))
   }
 }
+
+// Each match or drift, with the number on its card and the caption of the session that follows.
+fn turns_in(log: Str) -> List<Text> {
+  var turns = List<Text>()
+  frames = frames_of(log)
+  for at, frame in frames {
+    (_, some(event)) = words_in(frame).cut_text("January, the a ") else continue
+    if event.starts_with("had found") { continue }
+
+    turns.push("{event.replace(" measured", "")}: {caption_of(frames[at + 1])}")
+  }
+
+  turns
+}
+
+test "blank sessions never change where a pleat matches or drifts, or for how many sessions" (
+  streak_sizes: [Choice; 7],
+  blanks: [Choice; 22],
+) {
+  readings = List.filled_by(7, at => List.filled(streak_sizes[at], [9, 0][at % 2])).join([])
+  expect turns_in(log_with_blanks(readings, blanks)) == turns_in(log_with_blanks(readings, []))
+}
