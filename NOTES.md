@@ -25,11 +25,13 @@
    readings close to them in each of those frames.
 10. With `--by`, a card never claims for every session what's only typical.
 11. A blank never counts as a match, a miss or a steady reading, and no card speaks as if it did.
+12. Without `--by`, adding a blank session never changes the session in which a pleat comes to match,
+    drifts or becomes steady, unless the log then ends with three blanks for it.
 
 ## Other rules that a user would notice
 - Sessions are sorted by date. Those of one day keep the log's order, and each counts as a session.
-- A blank reading leaves its slice of the dumpling empty, and ends any streak. With `--by`, that takes a
-  period in which all of the pleat's readings are blank.
+- A blank reading leaves its slice of the dumpling empty. With `--by`, a frame is only blank for a pleat
+  if all of that period's readings are.
 - With `--by`, the rules for scales, widths, turning points and warmth go by frames and typical
   readings. A period with no sessions has no frame, and doesn't end a streak.
 - With `--by`, gaps are still found between sessions. Each is told, in order, on the card before the

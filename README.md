@@ -104,11 +104,13 @@ commas, as in 1200.5, and put quotes around any words that have a comma.
   3. A pleat has *settled* if it's at rest in the last session. It's *steady* from the first session
      of that final unbroken rest, which is where the warm color and the mark `◆ steady` begin. Its
      cards count from four sessions before that.
-- **Blanks** are passed over, so a pleat's settling goes by just the sessions in which it was measured.
+- **Blanks** are passed over, so a pleat's matches, drifts and settling go by just the sessions in which
+  it was measured.
   - A pleat that's blank in each of the last three sessions hasn't settled.
   - Where the warm pleat is blank, nothing is warm or marked steady.
   - A card says "5 measured sessions" if a blank lies among those that it counts, or on the closing
     card, after them.
+  - A card doesn't say "In March" if its pleat has a blank in March.
 
 ## One frame for each day, week or month
 With `--by day`, `--by week` or `--by month`, each calendar day, week (Monday to Sunday) or month that

@@ -5,7 +5,7 @@ import ./footage { Footage }
 import ./measured { Span }
 import ./practice { Measure, date_text, number_text }
 import ./settling { Settled }
-import ./turning_points { Streak }
+import ./turning_points { Turn }
 
 pub data Statement { words: Text, evidence: Text = "" }
 
@@ -63,7 +63,7 @@ fn count_text(footage: Footage, span: Span) -> Text {
 fn turn_statement(
   footage: Footage,
   measure: Measure,
-  turn: Streak,
+  turn: Turn,
   is_whole_month: Bool,
 ) -> Statement {
   theirs = footage.log.credits.theirs
@@ -82,9 +82,9 @@ fn turn_statement(
   }
 
   when = if is_whole_month {
-    "In {month_text(footage, turn.start)}"
+    "In {month_text(footage, turn.span.start)}"
   } else {
-    during(footage, turn.start)
+    during(footage, turn.span.start)
   }
 
   how_often = if footage.by is not none and turn.standing == :matched {
@@ -93,12 +93,12 @@ fn turn_statement(
     ""
   }
 
-  count = "{turn.end - turn.start} {counted(footage)}s in a row"
+  count = count_text(footage, turn.span)
 
   stop = if [".", "!", "?"].any(mark => event.ends_with(mark)) { "" } else { "." }
   Statement {
     words: "{when}, {how_often}{event}{stop}",
-    evidence: "{measure.name}: {typically(footage)}{distance} {theirs}, {count}",
+    evidence: "{measure.name}: {typically(footage)}{distance} {theirs}, {count} in a row",
   }
 }
 

@@ -43,6 +43,12 @@ test "one spill or one blank in the month, and the card only speaks for a day" {
   expect said(spills.replace("02-22", "03-01"))[0].starts_with("2: On 1 March,")
 }
 
+test "a blank in a later month doesn't keep the card from naming its own" {
+  expect said(spills + "2026-04-01,\n2026-04-02,0\n2026-04-03,") == [
+    "2: In March, the filling stayed in. [spill: within 0.5 g of hers, 4 measured sessions in a row]",
+  ]
+}
+
 test "a match that's lost gets a card too, and years are named if there are several" {
   expect said(spills + "2027-03-01,2\n2027-03-02,2\n2027-03-03,2") == [
     "2: In March 2026, the filling stayed in. [spill: within 0.5 g of hers, 3 sessions in a row]",
@@ -159,7 +165,14 @@ test "no session in the log contradicts a card" (stretches: List<Stretch>) {
       }
 
       count = statement.evidence.words().filter_map(word => word.to_int())[0]
-      expect count >= 3 and entries[at..at + count].all(entry => entry.1 == says_matched)
+      counted_entries = if statement.evidence.contains("measured") {
+        entries[at..].filter(entry => entry.1 is not none)
+      } else {
+        copy entries[at..]
+      }
+
+      expect entries[at].1 == says_matched
+      expect count >= 3 and counted_entries[..count].all(entry => entry.1 == says_matched)
     }
   }
 }

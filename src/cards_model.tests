@@ -103,7 +103,9 @@ fn Logged.quiet(self, at: Size) -> Text? {
 
 fn Model.turn(self, column: Size, at: Size) -> Text? {
   pattern = @pattern(column)
-  (before, after) = (pattern[..at], pattern[at..])
+  if pattern[at] == '_' { return none }
+
+  (before, after) = (pattern[..at].replace("_", ""), pattern[at..].replace("_", ""))
   was_held =
     before.contains("===") and not before.split_text("===").list().last_items(1)[0].contains("xxx")
   (mark, event, distance) = if after.starts_with("===") and before.has('x') and not was_held {
@@ -124,18 +126,23 @@ fn Model.turn(self, column: Size, at: Size) -> Text? {
 
   if before.ends_with(mark) { return none }
 
-  count = after.bytes.find_where(other => other != mark[0]) else after.size
-  others = @dates[..at] + @dates[at + count..]
+  streak = pattern[at..].cut_text(if mark == "=" { "x" } else { "=" }).0.trim_chars("_")
+  count = @count(streak)
+  var others = List<time.Date>()
+  for frame, date in @dates {
+    if frame < at or frame >= at + streak.size or pattern[frame] == '_' { others.push(date) }
+  }
+
   shares_month = others.any(date => date.year == @dates[at].year and date.month == @dates[at].month)
   when = if shares_month { "On {@day(at)}" } else { "In {@month(at)}" }
   name = names[column]
   if @by is some(by) {
     often = if mark == "=" { " more often than not," } else { "" }
-    evidence = "{name}: typically {distance} hers, {count} frames in a row"
+    evidence = "{name}: typically {distance} hers, {count} in a row"
     return "{@in_period(by, at)},{often} the {name} {event} hers. [{evidence}]"
   }
 
-  "{when}, the {name} {event} hers. [{name}: {distance} hers, {count} sessions in a row]"
+  "{when}, the {name} {event} hers. [{name}: {distance} hers, {count} in a row]"
 }
 
 fn Model.card(self, at: Size, settled: [Settled]) -> List<Text> {

@@ -2,9 +2,9 @@
 // only puts them into words.
 import ./footage { Footage, Track }
 import ./measured { Span }
-import ./practice { Amount, Measure, Session, Standing, are_in_order }
+import ./practice { Amount, Measure, Session, are_in_order }
 import ./settling { Settled }
-import ./turning_points { Pause, Streak }
+import ./turning_points { Pause, Turn }
 
 // The lowest and the highest of a measure's readings in a span of frames.
 pub data Spread { measure: Size, low: Amount, high: Amount, span: Span }
@@ -37,51 +37,48 @@ pub fn spread_until(tracks: [Track], settled: Settled, end: Size) -> Spread {
   Spread { measure: settled.measure, low, high, span: Span(measure, settled.since, end) }
 }
 
-// No session outside the streak is in the month in which it began.
-spec fn has_whole_month(sessions: [Session], streak: Streak) -> Bool {
-  streak.start < sessions.size and every at, session in sessions {
-    first = sessions[streak.start].date
+// Every session of the month in which the span begins is in the span, and was measured.
+spec fn has_whole_month(sessions: [Session], measure: Measure, span: Span) -> Bool {
+  span.start < sessions.size and every at, session in sessions {
+    first = sessions[span.start].date
     if session.date.year == first.year and session.date.month == first.month {
-      streak.start <= at < streak.end
+      span.start <= at < span.end and measure.readings.get(at) is some(some(_))
     }
   }
 }
 
-// "In March" speaks for the whole month, so the streak has to cover all of that month's sessions.
-fn covers_month(sessions: [Session], streak: Streak) -> Bool {
-  proved require are_in_order(sessions) and streak.start < streak.end <= sessions.size
-  claim result == has_whole_month(sessions, streak)
+// "In March" speaks for the whole month, so all of that month's sessions have to bear the card out.
+fn covers_month(sessions: [Session], measure: Measure, span: Span) -> Bool {
+  proved require are_in_order(sessions) and span.start < span.end <= sessions.size
+  proved require measure.readings.size == sessions.size
+  claim result == has_whole_month(sessions, measure, span)
 
-  month = sessions[streak.start].date.year_month()
-  neighbors = [sessions.get(streak.start - 1), sessions.get(streak.end)]
+  month = sessions[span.start].date.year_month()
+  first_blank = measure.readings[span.start..span.end].find_where(reading => reading is none)
+  unbroken_end = first_blank.map(offset => span.start + offset) else span.end
+  neighbors = [sessions.get(span.start - 1), sessions.get(unbroken_end)]
   not neighbors.any(session => session?.date.year_month() == month)
 }
 
 pub type Event =
   | quiet(Pause)
-  | turn(measure: Size, streak: Streak, is_whole_month: Bool)
+  | turn(measure: Size, turn: Turn, is_whole_month: Bool)
   | full_match
   | own_place(Spread)
 
 // `at` is the frame that the card comes before, and whose date it gives.
 pub data Fact { at: Size, event: Event }
 
-fn standings_of(measure: Measure) -> List<Standing> {
-  claim result.size == measure.readings.size
-  claim every at, reading in measure.readings { result[at] == measure.target.standing(reading) }
-
-  measure.readings.map(reading => measure.target.standing(reading))
-}
-
 spec fn is_in_log(footage: Footage, fact: Fact) -> Bool {
   (sessions, tracks) = (footage.log.sessions, footage.tracks)
   fact.at < footage.frames.size and match fact.event {
     :quiet(pause) => turning_points.is_pause(sessions, pause.ends_at, pause.days)
       and footage.frames[fact.at].start <= pause.ends_at < footage.frames[fact.at].end
-    :turn(measure, streak, is_whole_month) => measure < tracks.size
-      and streak.start == fact.at
-      and turning_points.is_whole_turn(standings_of(tracks[measure].measure), streak)
-      and is_whole_month == (footage.by is none and has_whole_month(sessions, streak))
+    :turn(measure, turn, is_whole_month) => measure < tracks.size
+      and turn.span.start == fact.at
+      and turning_points.is_whole_turn(tracks[measure].measure, turn)
+      and is_whole_month
+        == (footage.by is none and has_whole_month(sessions, tracks[measure].measure, turn.span))
     :full_match => tracks.size > 1 and turning_points.is_first_full_match(footage, fact.at)
     :own_place(spread) => settling.is_warm(tracks, spread.measure, fact.at)
       and settling.steady_from(tracks[spread.measure]) == fact.at
@@ -93,7 +90,7 @@ spec fn is_in_log(footage: Footage, fact: Fact) -> Bool {
 
 spec fn has_every_turn(footage: Footage, facts: [Fact], column: Int) -> Bool {
   0 <= column < footage.tracks.size and every at in 0..footage.frames.size {
-    if turning_points.turns_at(standings_of(footage.tracks[column].measure), at) {
+    if turning_points.turns_at(footage.tracks[column].measure, at) {
       any fact in facts {
         fact.at == at and fact.event is :turn(measure, _, _) and measure == column
       }
@@ -106,9 +103,10 @@ fn turns_of(footage: Footage, column: Size) -> List<Fact> {
   claim every fact in result { is_in_log(footage, fact) }
   claim has_every_turn(footage, result, column)
 
-  turning_points.turns(standings_of(footage.tracks[column].measure)).map(streak => Fact {
-    at: streak.start,
-    event: :turn(column, streak, footage.by is none and covers_month(footage.log.sessions, streak)),
+  (sessions, measure) = (footage.log.sessions, footage.tracks[column].measure)
+  turning_points.turns(measure).map(turn => Fact {
+    at: turn.span.start,
+    event: :turn(column, turn, footage.by is none and covers_month(sessions, measure, turn.span)),
   })
 }
 

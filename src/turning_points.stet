@@ -1,13 +1,19 @@
 // Finds the moments in a log that deserve a title card.
 import time
 import ./footage { Footage }
-import ./practice { Session, Standing, are_in_order }
+import ./measured { Span }
+import ./practice { Measure, Session, Standing, are_in_order }
 
-// One good day isn't a turning point. It takes this many frames in a row.
+// One good day isn't a turning point. It takes this many measured frames in a row.
 const frames_to_turn = 3
 
+// Turns are judged on these, so a streak's positions count only the frames that were measured.
+spec fn standings_of(measure: Measure) -> [Standing] {
+  measured.all_frames(measure).map(frame => measure.target.standing(measure.readings[frame]))
+}
+
 // The frames from `start` up to, but not including, `end` all have this standing.
-pub data Streak { standing: Standing, start: Size, end: Size }
+data Streak { standing: Standing, start: Size, end: Size }
 
 fn streak_at(standings: [Standing], start: Size) -> Streak {
   require start < standings.size
@@ -46,7 +52,7 @@ spec fn holds_match(standings: [Standing], end: Int) -> Bool {
 }
 
 // README.md's rule for the frames in which a measure comes to match, or drifts.
-pub spec fn turns_at(standings: [Standing], start: Int) -> Bool {
+spec fn is_turning_point(standings: [Standing], start: Int) -> Bool {
   0 < start < standings.size
     and standings[start - 1] != standings[start]
     and if holds_match(standings, start) {
@@ -57,19 +63,19 @@ pub spec fn turns_at(standings: [Standing], start: Int) -> Bool {
 }
 
 // The streak begins at a turn, and is all of the frames in a row that have its standing.
-pub spec fn is_whole_turn(standings: [Standing], streak: Streak) -> Bool {
+spec fn is_whole_streak(standings: [Standing], streak: Streak) -> Bool {
   is_turn(standings, streak)
-    and turns_at(standings, streak.start)
+    and is_turning_point(standings, streak.start)
     and (streak.end == standings.size or standings[streak.end] != streak.standing)
 }
 
 // Returns the streaks in which a measure came to match, or lost a match that it had held.
-pub fn turns(standings: [Standing]) -> List<Streak> {
-  claim every turn in result { is_whole_turn(standings, turn) }
+fn turning_streaks(standings: [Standing]) -> List<Streak> {
+  claim every turn in result { is_whole_streak(standings, turn) }
 
   // No turn is overlooked, or found twice.
   claim every start in 0..standings.size {
-    if turns_at(standings, start) {
+    if is_turning_point(standings, start) {
       any turn in result { turn.start == start }
     }
   }
@@ -83,7 +89,7 @@ pub fn turns(standings: [Standing]) -> List<Streak> {
     invariant has_missed == standings[..at].has(:missed)
     invariant is_held == holds_match(standings, at)
     invariant at == 0 or at == standings.size or standings[at - 1] != standings[at]
-    invariant every turn in found { turn.start < at and is_whole_turn(standings, turn) }
+    invariant every turn in found { turn.start < at and is_whole_streak(standings, turn) }
 
     streak = streak_at(standings, at)
     is_long = streak.end - streak.start >= frames_to_turn
@@ -103,6 +109,49 @@ pub fn turns(standings: [Standing]) -> List<Streak> {
   }
 
   found
+}
+
+// In each measured frame of the span, the measure has this standing.
+pub data Turn { standing: Standing, span: Span }
+
+pub spec fn turns_at(measure: Measure, frame: Int) -> Bool {
+  0 <= frame < measure.readings.size
+    and measure.readings[frame] is not none
+    and is_turning_point(standings_of(measure), measured.count_before(measure, frame))
+}
+
+// The span begins at a turn and ends with a reading, and its measured frames are a whole streak.
+pub spec fn is_whole_turn(measure: Measure, turn: Turn) -> Bool {
+  span = turn.span
+  span.is_of(measure)
+    and turns_at(measure, span.start)
+    and measure.readings[span.end - 1] is not none
+    and is_whole_streak(standings_of(measure), Streak {
+      standing: turn.standing,
+      start: measured.count_before(measure, span.start),
+      end: measured.count_before(measure, span.end),
+    })
+}
+
+pub fn turns(measure: Measure) -> List<Turn> {
+  claim every turn in result { is_whole_turn(measure, turn) }
+
+  // No turn is overlooked, or found twice.
+  claim every frame in 0..measure.readings.size {
+    if turns_at(measure, frame) {
+      any turn in result { turn.span.start == frame }
+    }
+  }
+
+  claim every j in 0..result.size {
+    every i in 0..j { result[i].span.start < result[j].span.start }
+  }
+
+  frames = measured.frames(measure)
+  turning_streaks(frames.map(frame => measure.standing(frame))).map(streak => Turn {
+    standing: streak.standing,
+    span: Span(measure, frames[streak.start], frames[streak.end - 1] + 1),
+  })
 }
 
 spec fn all_match(footage: Footage, at: Int) -> Bool {

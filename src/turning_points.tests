@@ -1,12 +1,15 @@
+import ./practice { Amount, Target }
+
 // In a pattern, = is a match, x is a miss and _ is a blank.
 fn turns_in(pattern: Str) -> List<Text> {
-  standings: List<Standing> = pattern.char_list().map(c => match c {
-    '=' => :matched
-    'x' => :missed
-    else => :unmeasured
+  readings: List<Amount?> = pattern.char_list().map(c => match c {
+    '=' => 0
+    'x' => 1
+    else => none
   })
 
-  turns(standings).map(turn => "{turn.standing.name} {turn.start}..{turn.end}")
+  turns(Measure { name: "a", target: Target { example: 0, margin: 0 }, readings })
+    .map(turn => "{turn.standing.name} {turn.span.start}..{turn.span.end}")
 }
 
 test "three matches in a row after a miss are a turn" {
@@ -15,7 +18,14 @@ test "three matches in a row after a miss are a turn" {
 }
 
 test "luck, blanks and a match from the start are no turn" {
-  expect turns_in(each("", "x==", "x==x==", "x==_=", "=====", "___===", "=xxx", "===xx_x")) == []
+  expect turns_in(each("", "x==", "x==x==", "x==_", "=====", "___===", "=xxx", "===x_x", "===___"))
+    == []
+}
+
+test "a streak goes on across blanks, and ends with its last reading" {
+  expect turns_in("x==_=") == ["matched 1..5"]
+  expect turns_in("===xx_x") == ["missed 3..7"]
+  expect turns_in("x_=___==__xxx_") == ["matched 2..8", "missed 10..13"]
 }
 
 test "a short lapse doesn't repeat the card, but a long one does" {
