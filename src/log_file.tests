@@ -275,3 +275,35 @@ test "a heading that doesn't end in a name and a unit is all name" {
   heading = each("height", "(mm)", "(dB(A))", "smile :)", "height (mm", "reach (cm) left", "a (b))")
   expect Column(1, heading) == Column { at: 1, name: heading, unit: "" }
 }
+
+test "stray quotes can't lose a session whose date is mistyped" {
+  expect mistake_in("""
+    date,tempo,note
+    example,120
+    2026-01-05,95,"oops
+    2026-1-6,120,3"
+    2026-01-07,120,good
+    """)
+    == "3: a quote in this row isn't closed before the row for \"2026-1-6\""
+}
+
+test "stray quotes can't give a session the scale row's number" {
+  expect mistake_in("""
+    date,note,tempo
+    example,,120
+    2026-01-05,"oops,100
+    scale,as last year",40
+    """)
+    == "3: a quote in this row isn't closed before the row for \"scale\""
+}
+
+test "a note's line isn't taken for a scale row that this log couldn't have" {
+  practice = parse("""
+    date,tempo,note
+    example,120
+    2026-01-05,95,"Warm-up tempos:
+    scale, 60, 72, 80"
+    """)
+
+  expect practice.sessions.map(session => session.note) == ["Warm-up tempos: scale, 60, 72, 80"]
+}
