@@ -307,3 +307,45 @@ test "a note's line isn't taken for a scale row that this log couldn't have" {
 
   expect practice.sessions.map(session => session.note) == ["Warm-up tempos: scale, 60, 72, 80"]
 }
+
+test "stray quotes can't hide a session or a scale row that has a number, wherever its note is" {
+  note_at: Size = each(1, 2, 3)
+  opener = each("2026-01-01", "example", "margin")
+  key = each("2026-1-2", "2 Jan", " SCALE ")
+  cells: [Text; 2] = each(["7", "8"], ["", " -0.5"], ["0", ""])
+  line_end = each("\n", ",,\r\n")
+  var rows: List<Text> = [
+    row_of("date", ["a", "b"], note_at, "note"),
+    row_of(opener, ["1", "2"], note_at, "\"oops"),
+  ]
+
+  // The later quote is in the hidden row itself, or in one after it.
+  if each(true, false) {
+    rows.push(row_of(key, cells, note_at, "3\""))
+  } else {
+    rows.push(row_of(key, cells, note_at, if note_at == 3 { none } else { "" }))
+    rows.push(row_of("card", ["", ""], note_at, "3\""))
+  }
+
+  if opener != "example" { rows.push(row_of("example", ["1", "1"], note_at, "")) }
+
+  expect mistake_in(rows.join(line_end))
+    == "2: a quote in this row isn't closed before the row for \"{key.trim()}\""
+}
+
+test "a note keeps any line that couldn't be a row of its log" {
+  key = each("scale", "2026-1-2", "bar 12")
+  line = each(
+    "{key}, 60",              // too few cells
+    "{key}, 60, 72, 80, 96",  // too many
+    "{key}, 60, slowly",      // words for a measurement
+    "{key}, 60 bpm, 72",
+    "{key}, , , 80",  // no number for one
+    "scales, 60, 72",
+  )
+
+  practice =
+    parse("date,a,b,note\nexample,1,1\n2026-01-01,3,4,\"Warm-up:\n{line}\"\n2026-01-02,5,6")
+  expect practice.sessions.map(session => session.note) == ["Warm-up: {line}", ""]
+  expect practice.measures.map(measure => measure.readings) == [[3, 5], [4, 6]]
+}
