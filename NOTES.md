@@ -42,9 +42,10 @@
 - If `note` is the last column, a note that's just a number is refused, since a comma in a number such
   as 1,200 would look the same. So are any words under `note` in the `card` row.
 - A quoted cell may have several lines, but it's refused if a later one begins like a row: with a
-  date or `margin`, and then a comma. So is one that runs from a ditto mark (") to another. A line that
-  begins with `scale` and a comma is only taken for a row if a later cell is a number, and at most one
-  has words. So a note may go on with "scale, slowly".
+  date or `margin`, and then a comma. So is one that runs from a ditto mark (") to another. Those hold
+  in any row, but README.md's rule for hidden rows only holds in rows below the header.
+- If the header is padded with blank cells, a session's row may have that many too, and so may a line
+  that's taken for a hidden row.
 - A column called `note`, with or without a unit, is never a measurement. A log whose example has a
   number there is refused.
 - The sepia is grayish, so that the one saturated orange reads as the only warm color.

@@ -83,6 +83,15 @@ card,       ,            every note was there
 Numbers may be negative, and have up to 6 decimal places, within a billion of 0. Write them without
 commas, as in 1200.5, and put quotes around any words that have a comma.
 
+A quoted cell may have several lines, so a stray quote, as in `"oops`, and a later one, as in `3"`, could
+hide the rows between them. The log is refused, at the row where the quote opens, if one of the cell's
+later lines begins with a good date or `margin` and a comma, or if the quotes are ditto marks. Below the
+header, each of those lines is also taken whole, without its quotes, and split at commas. It's refused as a
+*hidden row* if:
+- its first cell is `scale`, in any case, or has a digit;
+- it has as many cells as a session's row may have; and
+- each measurement's cell is a number or blank, and at least one is a number.
+
 ## Reading the reel
 - **Height.** Read a pleat above the middle of its label. Its distance from the outline is in
   proportion to your number's distance from the example, to the nearest dot, at four dots to a row.
@@ -130,10 +139,11 @@ has a session gets one frame. Its heading numbers its sessions, and its caption 
 - A row may leave off its note, and the `card` row may stop early, so a few slips make another good row.
   Under `date,a,b,note`, `2026-01-01,1,200,` is read as 1 and 200, even if you meant 1,200 and a blank.
 - A note in the last column can't be just a number, since the end of `1,200` would look the same.
-- A quoted cell may have several lines. So a stray quote, as in `"oops`, and a later one, as in `3"`, can
-  hide the rows between them if none of those has a good date. They show up in the caption.
-- A later line of a quoted cell can't read like a `scale` row, as `scale, 80` does. `scale, slowly` is
-  fine, so a `scale` row can still be hidden if the later quote comes before its first number.
+- The rule for hidden rows misses some, such as `Friday,120` and `2026-1-6,120 bpm`. They become part of
+  the quoted cell, which may never be shown, as when a period has a later note. If `note` isn't the last
+  column, the row where the quote opens can get a hidden row's numbers.
+- That rule also refuses some good notes. Under `date,tempo,note`, a later line can't be `scale, 80` or
+  `bar 12, 80, slowly`. Put such a note on one line.
 - No rule can always tell a slow climb from scatter. A very slow climb can pass for steady, as can one
   that follows a dip, and a level pleat can miss by chance.
 - If an example is 0 and has no margin, only identical readings can settle, since 5% of 0 is 0.

@@ -10,8 +10,9 @@ import ./practice {
 // `line` is none if the mistake is that something is missing from the whole log.
 pub data Mistake { line: Size?, message: Text }
 
-// A row of the file, with its cells trimmed and made safe to print.
-type Row { line: Size, cells: List<Text> } where not cells.is_empty()
+// A row of the file, with its cells trimmed and made safe to print. Its quoted cells may run
+// onto `extra_lines` more lines.
+type Row { line: Size, extra_lines: Size, cells: List<Text> } where not cells.is_empty()
 
 // The first cell says what kind of row it is.
 fn Row.key(self) -> Text { @cells[0].lower_ascii() }
@@ -117,6 +118,29 @@ fn Header.check_not_shifted(self, row: Row) {
     )
     else => {}
   }
+}
+
+// Whether the cells could be a scale row, or a session whose date is mistyped.
+fn Header.could_be_row(self, cells: [Text]) -> Bool {
+  if cells.size > @padded_width or @columns.any(column => column.at >= cells.size) { return false }
+
+  filled = @columns.map(column => cells[column.at]).filter(cell => not cell.is_empty())
+  (cells[0].lower_ascii() == "scale" or cells[0].bytes.any(byte => byte.is_digit()))
+    and not filled.is_empty()
+    and filled.all(cell => Number.read(cell) is not none)
+}
+
+// Stray quotes can hide such a row. Each line is taken whole from the file's `lines`, since the
+// later quote may come before its numbers.
+fn Header.check_hides_no_row(self, row: Row, lines: [Str]) {
+  for line in lines[row.line..row.line + row.extra_lines] {
+    cells = line.replace("\"", "").split(',').map(cell => clean(cell))
+    if @could_be_row(cells) { fail unclosed_quote(row.line, cells[0]) }
+  }
+}
+
+fn unclosed_quote(line: Size, hidden_key: Str) -> Mistake {
+  Mistake { line, message: "a quote in this row isn't closed before the row for \"{hidden_key}\"" }
 }
 
 fn read_credits(rows: [Row]) -> Credits {
@@ -232,21 +256,13 @@ fn clean(cell: Str) -> Text {
   printf.replace_control_chars(unicode.trim(cell).words().list().join(" "))
 }
 
-// A note may well go on with "scale, slowly". A scale row has numbers, and at most a note besides.
-fn could_be_scales(rest_of_line: Str) -> Bool {
-  filled = rest_of_line.split(',').map(cell => clean(cell)).filter(cell => not cell.is_empty())
-  numbers = filled.count(cell => Number.read(cell) is not none)
-  numbers > 0 and filled.size - numbers <= 1
-}
-
 // Two stray quotes, such as ditto marks, make one cell of all the rows between them. Returns the
-// first cell of a session, a margin row or a scale row that was swallowed, since the reel would be
-// false without it.
+// first cell of a session or a margin row that was swallowed, since the reel would be false without
+// it. These need no header to be known, unlike those that check_hides_no_row looks for.
 fn swallowed_row(cell: Str) -> Text? {
   for at, line in cell.split('\n').list() {
-    if at > 0 and line.cut(',') is (first, some(rest)) {
+    if at > 0 and line.cut(',') is (first, some(_)) {
       key = unicode.trim(first)
-      if key.lower_ascii() == "scale" and could_be_scales(rest) { return Text(key) }
       if key.lower_ascii() == "margin" or time.Date.parse(key) is not none { return Text(key) }
     }
   }
@@ -266,12 +282,7 @@ fn read_rows(text: Str) -> List<Row> {
   var reader = csv.reader(repaired, ','), rows = List<Row>()
   while (reader.next() catch e { fail Mistake { line: e.line, message: "{e.kind.message()}" } }) {
     for cell in reader.row {
-      if swallowed_row(cell) is some(key) {
-        fail Mistake {
-          line: reader.line,
-          message: "a quote in this row isn't closed before the row for \"{key}\"",
-        }
-      }
+      if swallowed_row(cell) is some(key) { fail unclosed_quote(reader.line, key) }
 
       if is_between_ditto_marks(cell) {
         fail Mistake {
@@ -282,7 +293,10 @@ fn read_rows(text: Str) -> List<Row> {
     }
 
     cells = reader.row.map(cell => clean(cell))
-    if cells.any(cell => not cell.is_empty()) { rows.push(Row { line: reader.line, cells }) }
+    extra_lines = reader.row.sum(cell => cell.count("\n"))
+    if cells.any(cell => not cell.is_empty()) {
+      rows.push(Row { line: reader.line, extra_lines, cells })
+    }
   }
 
   rows
@@ -304,6 +318,9 @@ pub fn parse(bytes: [u8]) -> Practice {
 
   credits = read_credits(rows[..header_at])
   header = read_header(rows[header_at])
+  lines = text.lines()
+  for row in rows[header_at + 1..] { header.check_hides_no_row(row, lines) }
+
   body = read_body(rows.split_off(header_at + 1), header)
   Practice {
     credits,

@@ -137,13 +137,17 @@ test "a stray quote can't hide a row inside a note" {
     ("2026-01-01,1,\"\n2026-01-02,2,\"\n2026-01-03,3", "2026-01-02"),  // ditto marks
     ("2026-01-01,1,\"oops\r\n 2026-01-02 ,2,fine\r\n2026-01-03,3,about 3\"", "2026-01-02"),
     ("2026-01-01,1,\"\nMargin,2,\"", "Margin"),
-    ("2026-01-01,1,\"\nScale,2,\"", "Scale"),
     ("2026-01-01,1,\"oops\nscale, 12.5, about 3\"", "scale"),
     ("2026-01-01,1,\"oops\r\n scale ,2\r\ncard,it reached 3\"", "scale"),
   )
 
   expect mistake_in("date,a,note\nexample,1\n{rows}")
     == "3: a quote in this row isn't closed before the row for \"{hidden}\""
+}
+
+test "ditto marks can't hide a scale row" {
+  expect mistake_in("date,a,note\nexample,1\n2026-01-01,1,\"\nScale,2,\"")
+    == "3: a ditto mark in this row opens a quote. Write out what it stands for"
 }
 
 test "a note may still have several lines, and mention dates" {

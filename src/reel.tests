@@ -265,23 +265,46 @@ test "the film's edges stay straight around awkward text" {
   )
 }
 
-test "the film's edges stay straight around any text" (text: Text) {
+// README.md's rule for a hidden row, under a header of two measurements and then a note.
+fn reads_as_row(line: Str) -> Bool {
+  cells = line.replace("\"", "").split(',').map(cell => Text(unicode.trim(cell)))
+  cells.size is 3 | 4
+    and (cells[0].lower_ascii() == "scale" or cells[0].char_list().any(c => c is '0'..='9'))
+    and cells[1..3].all(cell => cell == "" or Number.read(cell) is not none)
+    and cells[1..3].any(cell => cell != "")
+}
+
+fn line_of_mistake(log: Str) -> Int? {
+  _ = log_file.parse(log) catch mistake { return mistake.line }
+  none
+}
+
+fn check_any_text(text: Str) {
   log = log_with_text(text)
   hides_row = text.split('\n').list()[1..].any(line => {
-    (first, some(rest)) = line.cut(',') else return false
-    cells = rest.split(',').map(cell => Text(unicode.trim(cell)))
-    has_scales = cells.any(cell => Number.read(cell) is not none)
-      and cells.count(cell => cell != "" and Number.read(cell) is none) < 2
+    (first, some(_)) = line.cut(',') else return false
     unicode.trim(first).lower_ascii() == "margin"
-      or (unicode.trim(first).lower_ascii() == "scale" and has_scales)
       or time.Date.parse(unicode.trim(first)) is not none
   })
 
+  // The text is in four cells above the card row, in two of that row, and in one of the next.
+  breaks = text.count("\n")
+  (card_line, note_line) = (6 + 4 * breaks, 7 + 6 * breaks)
   if hides_row {
-    expect log_file.parse(log) fails log_file.Mistake { line: 1, .. }
+    expect line_of_mistake(log) == 1
+  } else if log.lines()[card_line..note_line - 1].any(line => reads_as_row(line)) {
+    expect line_of_mistake(log) == card_line
+  } else if log.lines()[note_line..note_line + breaks].any(line => reads_as_row(line)) {
+    expect line_of_mistake(log) == note_line
   } else {
     check_edges(log)
   }
+}
+
+test "the film's edges stay straight around any text" (text: Text) { check_any_text(text) }
+
+test "text that reads as a scale row or a mistyped session is only refused below the header" {
+  check_any_text(each("\nscale,1,2\n", "\nbar 3,,2", "\nscale,1,2,slowly", "\nscale,80"))
 }
 
 test "a long number is never split" {
