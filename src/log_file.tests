@@ -353,3 +353,13 @@ test "a note keeps any line that couldn't be a row of its log" {
   expect practice.sessions.map(session => session.note) == ["Warm-up: {line}", ""]
   expect practice.measures.map(measure => measure.readings) == [[3, 5], [4, 6]]
 }
+
+test "a decimal comma is refused, however many digits follow it" {
+  expect mistake_in("date,hit rate,note\nexample,0.67\n2026-01-05,0,666666666666667")
+    .starts_with("3: \"666666666666667\" is under \"note\".")
+}
+
+test "a decimal comma in a margin is refused, even with a unit after it" {
+  expect mistake_in("date,water (%),note\nexample,70\nmargin,0,5%\n2026-01-05,70.3")
+    == "3: \"5%\" is under \"note\". Write numbers without commas or units, or if it is a note, begin it with a word"
+}
