@@ -363,3 +363,40 @@ test "a decimal comma in a margin is refused, even with a unit after it" {
   expect mistake_in("date,water (%),note\nexample,70\nmargin,0,5%\n2026-01-05,70.3")
     == "3: \"5%\" is under \"note\". Write numbers without commas or units, or if it is a note, begin it with a word"
 }
+
+// The row is on line 2, and has one measurement and then a note.
+fn log_with_row(key: Str, rest: Str) -> Text {
+  "date,a,note\n{key},{rest}\n{if key == "example" { "" } else { "example,1" }}"
+}
+
+test "a number of any size is never taken for words" {
+  digits = "7".repeat(each(1, 7, 14, 20, 400))
+  number = each("", "-", "+")
+    + each("N", "0.N", ".N", "N.", "N.N", "NE-05", "1e+N", "1.5eN").replace("N", digits)
+  for key in ["example", "margin", "scale", "card", "2026-01-01"] {
+    expect mistake_in(log_with_row(key, "1,{number}")).starts_with("2: ")
+  }
+
+  expect mistake_in("date,note,a\nexample,{number},1").starts_with("2: the example has a number")
+  expect mistake_in(log_with_row("2026-01-01", "1,\"oops\n2026-1-2,{number},3\""))
+    .starts_with("2: a quote in this row")
+}
+
+test "no decimal comma changes an example, a margin or a scale, whatever follows it" (
+  fraction: u16,
+  unit: Text,
+) {
+  for key in ["example", "Margin", "scale"] {
+    expect mistake_in(log_with_row(key, "1,{fraction}{clean(unit)}")).starts_with("2: ")
+  }
+}
+
+test "other notes with digits or signs in them are kept" {
+  note = each("5 bpm", "3rd try", "1.2.3", "10-12", "1e", "e5", "-", ".", "--5", "NaN", "inf")
+  expect parse(log_with_row("2026-01-01", "1,{note}")).sessions[0].note == note
+
+  key = each("example", "margin", "scale")
+  expect mistake_in(log_with_row(key, "1,about {note}")) == "no mistake"
+  expect mistake_in("date,note,a\nexample,{note},1\nmargin,{note},1\nscale,{note},1")
+    == "no mistake"
+}
