@@ -39,8 +39,7 @@
 - The first two days of the year 0 have no Monday before them, so their week is named for 1 January.
 - A row with too few or too many cells is refused, even if the extra ones are blank. But it may leave
   off a note at its end, and the `card` row may stop early.
-- If `note` is the last column, a note that's just a number is refused, since a comma in a number such
-  as 1,200 would look the same. So are any words under `note` in the `card` row.
+- Any words under `note` in the `card` row are refused, since a comma in its words would look the same.
 - A quoted cell may have several lines, but it's refused if a later one begins like a row: with a
   date or `margin`, and then a comma. So is one that runs from a ditto mark (") to another. Those hold
   in any row, but README.md's rule for hidden rows only holds in rows below the header.
@@ -48,6 +47,8 @@
   that's taken for a hidden row.
 - A column called `note`, with or without a unit, is never a measurement. A log whose example has a
   number there is refused.
+- In a note or a hidden row, a number may be of any length, with a sign, a point or an exponent. Digits
+  are 0 to 9.
 - The sepia is grayish, so that the one saturated orange reads as the only warm color.
 - If two pleats have been steady equally long, the leftmost is the warm one.
 - Each pleat has its own scale, measured from the outline and not from zero.

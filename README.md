@@ -138,7 +138,9 @@ has a session gets one frame. Its heading numbers its sessions, and its caption 
 ## Limits
 - A row may leave off its note, and the `card` row may stop early, so a few slips make another good row.
   Under `date,a,b,note`, `2026-01-01,1,200,` is read as 1 and 200, even if you meant 1,200 and a blank.
-- A note in the last column can't be just a number, since the end of `1,200` would look the same.
+- A note in the last column can't be just a number, however long, since the end of `1,200` would look the
+  same. In the `example`, `margin` or `scale` row, it can't begin with a digit, as the end of `0,5%` does.
+  But a session's note can, so its `126,5 bpm` is read as 126, with the caption “5 bpm”.
 - The rule for hidden rows misses some, such as `Friday,120` and `2026-1-6,120 bpm`. They become part of
   the quoted cell, which may never be shown, as when a period has a later note. If `note` isn't the last
   column, the row where the quote opens can get a hidden row's numbers.

@@ -43,6 +43,19 @@ fn Row.amount(self, column: Column) -> Amount? {
   )
 }
 
+fn are_digits(text: Str) -> Bool {
+  not text.is_empty() and text.bytes.all(byte => byte.is_digit())
+}
+
+fn without_sign(text: Str) -> Str { text.strip_prefix("-") else text.trim_prefix("+") }
+
+// Whether the cell is written as a number, even one that's too long for Number.read.
+fn is_number(cell: Str) -> Bool {
+  (digits, exponent) = cell.cut(if cell.has('E') { 'E' } else { 'e' })
+  (whole, fraction) = without_sign(digits).cut('.')
+  are_digits(whole + (fraction else "")) and are_digits(without_sign(exponent else "0"))
+}
+
 type Column { at: Size, name: Text, unit: Text }
 
 // If the text ends with ")", returns the position of the "(" that it closes.
@@ -105,17 +118,21 @@ fn Header.check_not_shifted(self, row: Row) {
 
   at = @note_at else return
   note = row.cell(at)
-  is_number = Number.read(note) is not none
+  is_last = at == @width - 1
   match row.key() {
-    "example" if is_number => fail row.mistake(
+    "example" if is_number(note) => fail row.mistake(
       "the example has a number under \"note\", which is for captions. If that's a measurement, rename it"
     )
     "card" if not note.is_empty() => fail row.mistake(
       "the card row has words under \"note\". Put quotes around text that has a comma"
     )
-    _ if is_number and at == @width - 1 => fail row.mistake(
+    _ if is_last and is_number(note) => fail row.mistake(
       "\"{note}\" is under \"note\". Write numbers without commas, or if it is a note, add a word to it"
     )
+    "example" | "margin" | "scale" if is_last and note.get(0) is some('0'..='9') =>
+      fail row.mistake(
+        "\"{note}\" is under \"note\". Write numbers without commas or units, or if it is a note, begin it with a word"
+      )
     else => {}
   }
 }
@@ -127,7 +144,7 @@ fn Header.could_be_row(self, cells: [Text]) -> Bool {
   filled = @columns.map(column => cells[column.at]).filter(cell => not cell.is_empty())
   (cells[0].lower_ascii() == "scale" or cells[0].bytes.any(byte => byte.is_digit()))
     and not filled.is_empty()
-    and filled.all(cell => Number.read(cell) is not none)
+    and filled.all(cell => is_number(cell))
 }
 
 // Stray quotes can hide such a row. Each line is taken whole from the file's `lines`, since the

@@ -265,12 +265,26 @@ test "the film's edges stay straight around awkward text" {
   )
 }
 
+// With each run of digits cut down to a 0, a number of any length is one that can be read.
+fn reads_as_number(cell: Str) -> Bool {
+  var short = ""
+  for c in cell.chars {
+    if c is not '0'..='9' {
+      short.push_char(c)
+    } else if not short.ends_with("0") {
+      short.push('0')
+    }
+  }
+
+  Number.read(short) is not none
+}
+
 // README.md's rule for a hidden row, under a header of two measurements and then a note.
 fn reads_as_row(line: Str) -> Bool {
   cells = line.replace("\"", "").split(',').map(cell => Text(unicode.trim(cell)))
   cells.size is 3 | 4
     and (cells[0].lower_ascii() == "scale" or cells[0].char_list().any(c => c is '0'..='9'))
-    and cells[1..3].all(cell => cell == "" or Number.read(cell) is not none)
+    and cells[1..3].all(cell => cell == "" or reads_as_number(cell))
     and cells[1..3].any(cell => cell != "")
 }
 
