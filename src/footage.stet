@@ -163,3 +163,14 @@ pub proof fn shows_a_real_reading(footage: Footage, pleat: Size, at: Size) {
     every session in frame.start..frame.end { cells[session] is none }
   }
 }
+
+// With a frame for each session, a pleat's track is just its column of the log.
+pub proof fn keeps_own_readings(footage: Footage, pleat: Size) {
+  require footage.by is none, pleat < footage.tracks.size
+
+  spec track = footage.tracks[pleat]
+  claim track.measure == footage.log.measures[pleat]
+  claim every at, reading in track.measure.readings {
+    if reading is some(value) { track.logged[at] == [value] }
+  }
+}

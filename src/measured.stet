@@ -63,4 +63,33 @@ pub fn Span.new(measure: Measure, start: Size, end: Size) -> Span {
   Span { start, end, count: measure.readings[start..end].count(reading => reading is not none) }
 }
 
-pub fn Span.has_blank(self) -> Bool { @count < @end - @start }
+pub fn Span.has_blank(self) -> Bool {
+  claim every measure: Measure {
+    if @is_of(measure) { result == measure.readings[@start..@end].has(none) }
+  }
+
+  @count < @end - @start
+}
+
+// `longer` is the same pleat with one more frame, which is blank and has the position `added`.
+pub spec fn adds_blank(measure: Measure, longer: Measure, added: Int) -> Bool {
+  longer.target == measure.target
+    and 0 <= added < longer.readings.size
+    and longer.readings[added] is none
+    and longer.readings.without(added) == measure.readings
+}
+
+// Where a frame is, once another has been added.
+pub spec fn moved(frame: Int, added: Int) -> Int {
+  if frame < added { frame } else { frame + 1 }
+}
+
+pub proof fn keeps_measured_frames(measure: Measure, longer: Measure, added: Size) {
+  require adds_blank(measure, longer, added)
+
+  claim every frame in 0..=measure.readings.size {
+    count_before(longer, moved(frame, added)) == count_before(measure, frame)
+  }
+
+  claim all_frames(longer) == all_frames(measure).map(frame => moved(frame, added))
+}

@@ -1,5 +1,5 @@
 // Decides whether a pleat has settled in a place of its own, which is what earns the warm color.
-import ./footage { Track }
+import ./footage { Footage, Track }
 import ./measured
 import ./practice { Amount, Measure, Target }
 import ./typical
@@ -345,6 +345,44 @@ pub proof fn is_really_steady(tracks: [Track], settled: Settled, frame: Size) {
     typical.most_are_near(track.measure.target, track.logged[frame], shown)
   } else {
     not is_steady(track, frame)
+  }
+}
+
+// Forgetting to measure never changes the session in which a pleat becomes steady, unless the log
+// then ends with three blanks for it.
+pub proof fn blank_moves_no_settling(
+  usual: Footage,
+  with_blank: Footage,
+  pleat: Size,
+  added: Size,
+) {
+  require usual.by is none, with_blank.by is none
+  require pleat < usual.tracks.size, pleat < with_blank.tracks.size
+  require measured.adds_blank(usual.log.measures[pleat], with_blank.log.measures[pleat], added)
+
+  spec (track, longer) = (usual.tracks[pleat], with_blank.tracks[pleat])
+  spec ends_blank = every reading in longer.measure.readings.last_items(3) { reading is none }
+  claim if steady_from(track) is some(first) and not ends_blank {
+    steady_from(longer) == measured.moved(first, added)
+  } else {
+    steady_from(longer) is none
+  }
+
+  footage.keeps_own_readings(usual, pleat)
+  footage.keeps_own_readings(with_blank, pleat)
+  measured.keeps_measured_frames(track.measure, longer.measure, added)
+  prove judged(longer) == judged(track)
+  prove was_measured_lately(longer) == not ends_blank
+  prove ends_blank or was_measured_lately(track)
+  prove not is_steady(longer, added)
+  prove every frame in 0..track.size() {
+    is_steady(longer, measured.moved(frame, added)) == (is_steady(track, frame) and not ends_blank)
+  }
+
+  prove every frame in 0..longer.size() {
+    if is_steady(longer, frame) {
+      not ends_blank and is_steady(track, if frame < added { frame } else { frame - 1 })
+    }
   }
 }
 

@@ -154,6 +154,32 @@ pub fn turns(measure: Measure) -> List<Turn> {
   })
 }
 
+// A card's count is of real matches or real misses, and all that it passes over is blanks.
+pub proof fn counts_no_blank(measure: Measure, turn: Turn) {
+  require is_whole_turn(measure, turn)
+
+  spec readings = measure.readings[turn.span.start..turn.span.end]
+  claim turn.standing != :unmeasured and measure.standing(turn.span.start) == turn.standing
+  claim every reading in readings {
+    reading is none or measure.target.standing(reading) == turn.standing
+  }
+
+  claim turn.span.count >= 3 and turn.span.count == readings.count(reading => reading is not none)
+}
+
+// Forgetting to measure never adds, drops or moves a match or a drift.
+pub proof fn blank_moves_no_turn(measure: Measure, longer: Measure, added: Size) {
+  require measured.adds_blank(measure, longer, added)
+
+  claim not turns_at(longer, added)
+  claim every frame in 0..measure.readings.size {
+    turns_at(longer, measured.moved(frame, added)) == turns_at(measure, frame)
+  }
+
+  measured.keeps_measured_frames(measure, longer, added)
+  prove standings_of(longer) == standings_of(measure)
+}
+
 spec fn all_match(footage: Footage, at: Int) -> Bool {
   0 <= at < footage.frames.size and every track in footage.tracks {
     measure = track.measure
