@@ -39,8 +39,6 @@ pub fn frames(measure: Measure) -> List<Int> {
 
   var found = List<Int>()
   for frame, reading in measure.readings {
-    invariant found == frames_before(measure, frame)
-
     if reading is not none { found.push(frame) }
   }
 

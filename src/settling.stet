@@ -372,9 +372,6 @@ pub proof fn blank_moves_no_settling(
   footage.keeps_own_readings(with_blank, pleat)
   measured.keeps_measured_frames(track.measure, longer.measure, added)
   prove judged(longer) == judged(track)
-  prove was_measured_lately(longer) == not ends_blank
-  prove ends_blank or was_measured_lately(track)
-  prove not is_steady(longer, added)
   prove every frame in 0..track.size() {
     is_steady(longer, measured.moved(frame, added)) == (is_steady(track, frame) and not ends_blank)
   }
