@@ -30,6 +30,28 @@ test "$code" = 1
 test ! -s out
 grep -q 'line 6723: the scale for e is too small' err
 
+# Twenty years in which only the odd months were measured, so the last one is blank.
+awk 'BEGIN {
+  print "date,a"; print "example,0"
+  for (y = 2000; y < 2020; y++) for (m = 1; m <= 12; m++) for (d = 1; d <= 28; d++)
+    printf "%d-%02d-%02d,%s\n", y, m, d, m % 2 ? 7 * (y > 2000) : ""
+}' > patchy.csv
+"$PROGRAM" patchy.csv --by month > out
+grep -q 'In January 2001, the a drifted' out
+grep -q 'a: typically 7 for the last 114 measured frames' out
+test "$(grep -c '◆ steady' out)" = 110
+
+# A quote that runs on for 200,000 lines, of which only the last could be a row.
+awk 'BEGIN {
+  print "date,a,note"; print "example,0"; print "2026-01-05,1,\"oops"
+  for (i = 0; i < 200000; i++) print "scale, 60, 72, 80"
+  print "2026-1-6,2,3\""
+}' > quoted.csv
+code=0
+"$PROGRAM" quoted.csv > out 2> err || code=$?
+test "$code" = 1
+grep -q 'line 3: a quote .* "2026-1-6"' err
+
 # One frame that holds 100,000 sessions.
 awk 'BEGIN {
   print "date,a"; print "example,0"; print "margin,50000"
