@@ -1,10 +1,7 @@
 # Notes
 
 ## Open questions about the spec
-1. What should happen if a scale that I chose puts a pleat more than three rows from the outline? The
-   picture has no room for it, rule 1 forbids cutting it off, and the scale mustn't be changed. For now
-   the log is refused, with exit code 1, the `scale` row's line, the measurement's name and a scale that
-   would fit. The other way is a taller picture, but then two reels wouldn't line up side by side.
+None.
 
 ## Rules that must always hold
 1. A pleat stands as far above or below the outline as my number is from the example's. It's never

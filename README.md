@@ -138,6 +138,10 @@ has a session gets one frame. Its heading numbers its sessions, and its caption 
 ## Limits
 - A row may leave off its note, and the `card` row may stop early, so a few slips make another good row.
   Under `date,a,b,note`, `2026-01-01,1,200,` is read as 1 and 200, even if you meant 1,200 and a blank.
+- An unquoted comma in a short `card` row gives the rest of its words to the next pleat. Under
+  `date,spill,gap`, `card,at last, the filling stayed in` tells of the filling when the gap matches.
+- Rows that are pasted twice count twice, which can make a match or a steady pleat.
+- One day's sessions keep the log's order. If you log them newest first, that day plays backward.
 - A note in the last column can't be just a number, however long, since the end of `1,200` would look the
   same. In the `example`, `margin` or `scale` row, it can't begin with a digit, as the end of `0,5%` does.
   But a session's note can, so its `126,5 bpm` is read as 126, with the caption “5 bpm”.
@@ -148,12 +152,15 @@ has a session gets one frame. Its heading numbers its sessions, and its caption 
   `bar 12, 80, slowly`. Put such a note on one line.
 - No rule can always tell a slow climb from scatter. A very slow climb can pass for steady, as can one
   that follows a dip, and a level pleat can miss by chance.
+- A typical reading may be alone on its side of the example. Against 120, a week of 110, 131 and 100
+  shows 131.
 - If an example is 0 and has no margin, only identical readings can settle, since 5% of 0 is 0.
 - If its scale is left blank, one wild reading flattens its pleat in the other frames, with no warning.
   The heights stay true to the scale. With `--by`, that only happens if it's a period's typical reading.
 - The picture has room for three rows above the outline, and three below. If your `scale` would put a
-  pleat beyond them, the log is refused, and the message suggests a scale that fits. With `--by`, only
-  the typical readings have to fit.
+  pleat beyond them, the picture keeps its height and the log is refused, with a scale that would fit.
+  With `--by`, only the typical readings have to fit.
+- On a terminal with 16 colors, the sepia is yellow, and the warm pleat is bright red.
 
 ## What's proved, and what's tested
 The proofs start from the log as it was read, and stop at the numbers that are handed over to be drawn
@@ -174,26 +181,31 @@ heights, scales, warmth and cards go by frames and typical readings, but gaps ar
   Once a log has been read, nothing else can get it refused. No scale changes what matches, when a pleat
   is steady, or which is warm.
 - **The warm pleat.** The pleats that are found to have settled, and the sessions that they're steady
-  from, are exactly those of the three steps above. In each frame, the warm ink is given to the pleat
-  that has been steady longest (the leftmost, in a tie) if it's steady by then, and to no other.
-- **A real difference.** If a pleat has settled, its last five sessions all miss the example on the same
-  side, with no blanks. In each frame that its cards count, more than half of what was logged is within
-  one margin of the reading that's shown.
+  from, are exactly those of the three steps and the rules for blanks above. In each frame, the warm ink
+  is given to the pleat that was steady first (the leftmost, in a tie) if it's steady by then and isn't
+  blank there, and to no other.
+- **A real difference.** If a pleat has settled, its last five readings all miss the example on the same
+  side, and one is in the last three frames. In each frame that its cards count, more than half of what
+  was logged is within one margin of the reading that's shown.
+- **Blanks.** A blank frame is never steady, and isn't counted in a match, a drift or a settled pleat's
+  run. Without `--by`, adding a blank session never changes the session in which a pleat comes to match or
+  drifts. Nor does it change the one in which it becomes steady, unless the log then ends with three
+  blanks for that pleat, and then it hasn't settled.
 - **Moving or at rest.** Step 2 compares up to ten readings. The pleat is moving if they rise all the way
   or fall all the way, and at rest if they're all equal. A climb in just the last few can pass for rest.
 - **Turning points.** Each match, drift, first full match, long gap and settling of the warm pleat that
   calls for a card is found, at the right session, and nothing else is. A match gets no second card after
   a lapse of one or two sessions, and a log with one pleat gets none for a full match.
-- **Their numbers.** A match or a drift counts all of its sessions in a row, and without `--by`, it
-  speaks for a month exactly when it covers all of that month's sessions. A gap has the true number of
-  days, with no session inside it. A settled pleat's range is the lowest and the highest of the readings
+- **Their numbers.** A match or a drift counts all of its measured sessions in a row, and without `--by`,
+  it speaks for a month exactly when those include all of that month's sessions. A gap has the true number
+  of days, with no session inside it. A settled pleat's range is the lowest and the highest of the readings
   that it counts, and "found its own place" counts the five that end at its first steady session.
 
 **Only tested:**
 - Reading the log: that each row keeps its own date and numbers, and that mistakes are refused with
   their line. The frames are compared with the rows of shuffled and damaged logs, and stray commas and
-  ditto marks are tried in each kind of row. A slip that makes another good row isn't caught, and
-  "Limits" lists those that are known.
+  ditto marks are tried in each kind of row. Hidden rows and decimal commas are tested too. A slip that
+  makes another good row isn't caught, and "Limits" lists those that are known.
 - That each pleat gets the example, margin and scale from its own column, and that a blank margin is 5%.
 - That a row is four dots, and that the picture allows three rows each way. The proofs take both numbers
   from the code.

@@ -8,8 +8,8 @@ const frames_to_settle = 5
 const readings_to_compare = 10
 const blanks_to_lapse = 3
 
-// A pleat is judged on a list of these, with one for each frame in which it was measured. It's
-// scattered unless most of what was logged in that frame is within one margin of it.
+// A pleat is judged on a list of these, with one for each frame in which it was measured. A
+// reading is scattered unless most of what was logged in that frame is within one margin of it.
 data Reading { value: Amount, is_scattered: Bool }
 
 // The spec functions here are README.md's rule. They use none of the code's functions or constants,
