@@ -124,6 +124,39 @@ test "each mistake is named, with its line" {
   expect mistake_in(text).starts_with(expected)
 }
 
+test "of several mistakes in a log, the same one is always reported" {
+  (text, expected) = each(
+    // A hidden row with a good date comes before anything, and other hidden rows after the header.
+    ("titel,T\ndate,a,note\nexample,1,\"x\n2026-01-01,1,3\"", "3: a quote in this row"),
+    ("titel,T\ndate,a,note\nexample,1,\"\nFriday,1,\"", "3: a ditto mark"),
+    ("titel,T\ndate,a,note\nexample,1,\"x\n2026-1-1,1,3\"", "1: only title"),
+    ("titel,T\ndate,a,a", "1: only title"),
+    ("date,a,note\nMonday,1\nexample,1,\"x\n2026-1-1,1,3\"", "3: a quote in this row"),
+
+    // The shapes and dates of all the rows come before any numbers, which go column by column.
+    ("date,a\nexample,x\nMonday,1", "3: \"Monday\" isn't a date"),
+    ("date,a\n2026-01-01,x", "0: the log needs a row"),
+    ("date,a,b\nexample,1,x\n2026-01-01,y,1", "3: a: \"y\" isn't a number"),
+  )
+
+  expect mistake_in(text).starts_with(expected)
+}
+
+test "of several reasons to refuse a row, the same one is always given" {
+  (row, expected) = each(
+    ("example,1,2,3,4", "this row has too many cells"),
+    ("example,1,2,3", "the example has a number under"),
+    ("card,x,y,3", "the card row has words under"),
+    ("margin,1,2,3", "\"3\" is under \"note\". Write numbers without commas, or"),
+    ("scale,1,2,3%", "\"3%\" is under \"note\". Write numbers without commas or units"),
+    ("scale,1", "there's already a row"),
+    ("Monday,1,2,3", "\"3\" is under \"note\""),
+    ("Monday,1", "\"Monday\" isn't a date"),
+  )
+
+  expect mistake_in("date,a,b,note\nscale,1,1\n{row}").starts_with("3: {expected}")
+}
+
 expect parse([0xff]) fails Mistake { line: 1, message: "the log isn't UTF-8 text" }
 
 test "text that isn't UTF-8 is reported with its line" {

@@ -17,6 +17,55 @@ test "reads a file or standard input" with scenarios {
   })
 }
 
+// The run succeeded, and printed each of the phrases, in this order.
+fn check_prints(run: CommandResult, phrases: [Str]) {
+  expect run.exit_code == 0 and run.stderr.is_empty()
+
+  var rest: Str = run.stdout
+  for phrase in phrases {
+    rest = rest.cut_text(phrase).1 else panic("\"{phrase}\" is missing, or out of order")
+  }
+}
+
+test "a log's own words are on its cards, with the year if it has two" with scenarios {
+  log = """
+    title,The Slow Movement
+    subtitle,"Winter, mostly"
+    theirs,my teacher's
+    date,slips
+    example,0
+    card,every note was there!
+    2025-12-29,9
+    2026-01-05,0
+    2026-01-12,0
+    2026-01-19,0
+    """
+
+  with_tool(() => check_prints(run_command("", input: log), [
+    "The Slow Movement",
+    "Winter, mostly",
+    " In January 2026, every note was there! ",
+    "slips: the same as my teacher's, 3 sessions in a row",
+  ]))
+}
+
+test "a blank in the last session is no match, and the closing card says why" with scenarios {
+  log = "date,tempo (bpm)\nexample,120\n2026-01-05,118\n2026-01-06,\n"
+  with_tool(() => check_prints(run_command("", input: log), [
+    "In the last session, 0 of 1 pleat matched the example.",
+    "1 was not measured",
+  ]))
+}
+
+test "a spreadsheet's log plays, and a reading at the margin's very edge matches" with scenarios {
+  log = "\u{feff}title,Long Tones,,\r\n,,,\r\ndate,loudness (dB(A)),,\r\n"
+    + "example,70,,\r\n2026-01-05,73.5,,\r\n"
+  with_tool(() => {
+    write_file("log.csv", log)
+    check_prints(run_command("log.csv"), ["Long Tones", "± 3.5", "73.5 dB(A)", "matches"])
+  })
+}
+
 test "a mistake in the log prints no reel" with scenarios {
   with_tool(() => {
     expect run_command("", input: "{short_log}2026-01-06,1,2\n") == CommandResult {
@@ -36,6 +85,32 @@ test "a scale that would cut a pleat off prints no reel, and suggests one that f
     }
 
     expect run_command("", input: "{log}9").exit_code == 0
+  })
+}
+
+test "a refusal gives the line and the reason" with scenarios {
+  (log, message) = each(
+    (
+      "date,tempo (bpm)\nexample,120\nscale,4\n2026-01-05,95\n",
+      "line 3: the scale for tempo is too small to draw a miss of 25 bpm within 3 rows. A scale of 9 bpm would fit",
+    ),
+    (
+      "date,tempo,note\nexample,120\n2026-01-05,95,Cold hands.\n2026-01-06,96,\"\nFriday,97,\"\n",
+      "line 4: a ditto mark in this row opens a quote. Write out what it stands for",
+    ),
+    (
+      "date,tempo,note\nexample,120\nMonday,95\n2026-01-06,96,\"oops\n2026-1-7,97,3\"\n",
+      "line 4: a quote in this row isn't closed before the row for \"2026-1-7\"",
+    ),
+    (
+      "date,tempo,note (Hz)\nexample,120,440\n2026-01-05,95,438\n",
+      "line 2: the example has a number under \"note\", which is for captions. If that's a measurement, rename it",
+    ),
+  )
+
+  with_tool(() => {
+    write_file("log.csv", log)
+    expect run_command("log.csv") == CommandResult { exit_code: 1, stderr: "folded: {message}\n" }
   })
 }
 
@@ -159,6 +234,19 @@ test "on any terminal, only the settled pleat is printed in a warm color" with s
     // The rest of that dumpling is sepia, with a silver outline.
     expect lines_in(screen[fifth..], color => color.is_sepia()).any(text => text.contains("⣿"))
     expect lines_in(screen[fifth..], color => color.is_silver()).any(text => is_picture(text))
+  })
+}
+
+test "of two pleats that settle together, only the left is warm" with scenarios {
+  var log = "yours,mine\ndate,left (bpm),right (bpm)\nexample,120,120\n"
+  for day in 1..=5 { log += "2026-03-0{day},100,140\n" }
+
+  with_tool(() => {
+    run = run_command("--color always", input: log)
+    check_prints(run, ["This part was mine.", "The right held steady too."])
+
+    warm = lines_in(run.stdout.lines().map(line => on_screen(line)), color => color.is_warm())
+    expect warm.filter(text => not is_picture(text)) == ["left", "100 bpm", "▼ 20", "◆ steady"]
   })
 }
 
