@@ -38,7 +38,7 @@ Neither SPEC.md nor README.md gives these.
   are 0 to 9.
 - A `scale` row between ditto marks is refused with the message for ditto marks.
 
-### The picture
+### The frames
 - Unless the log chooses it, a pleat's scale fits its widest miss into three rows, is at least two
   margins to a row, and is rounded up to one significant digit.
 - A chosen scale is too small only if a height, to the nearest dot, would be over 12 dots.
@@ -48,6 +48,7 @@ Neither SPEC.md nor README.md gives these.
 - A dumpling gapes and leans more the further its pleats are from the outline. That never moves a
   pleat's tip.
 - The sepia is grayish, so that the one saturated orange reads as the only warm color.
+- The first two days of the year 0 have no Monday before them, so their week is named for 1 January.
 
 ### The cards
 - A gap in the log is long if it's at least 21 days, and three times the median gap between days of
