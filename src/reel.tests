@@ -1,40 +1,13 @@
 // These tests read the finished reel, as its user would.
 import time
 import unicode
-import ./ink { Ink }
 import ./log_file
 import ./period { Period }
 import ./periods_model { period_name, sessions_by_frame, typical_of }
 import ./practice { Amount, Number }
-
-fn frames_of(log: Str, by: Period? = none) -> List<List<Line>> {
-  practice = log_file.parse(log) catch e { panic("the log has a mistake: {e.message}") }
-  var all = List<List<Line>>()
-  play(Footage(practice, by), frame => all.push(copy frame))
-  all
-}
-
-// The frame's text, without its sprocket holes, grain, borders and picture.
-fn words_in(frame: [Line]) -> Text {
-  var text = ""
-  for line in frame {
-    for run in line.runs {
-      if run.ink == :shadow { continue }
-      for c in run.text.chars {
-        text.push_char(
-          if c is '\u{2500}'..='\u{259f}' | '◇' | '\u{2800}'..='\u{28ff}' { ' ' } else { c }
-        )
-      }
-
-      text.push(' ')
-    }
-  }
-
-  text.words().list().join(" ")
-}
-
-fn session_frames(log: Str, by: Period? = none) -> List<List<Line>> {
-  frames_of(log, by).filter(frame => words_in(frame).starts_with("No. "))
+import ./reel_tests/viewer {
+  caption_of, cards_and_warmth, check_edges, dots_at, frames_of, has_warm_dough, is_warm, key_in,
+  middle_of, pictures, rises_in, session_frames, warm_words, words_in,
 }
 
 const scales_log = """
@@ -72,69 +45,18 @@ test "grain keeps away from the words, where it could pass for a decimal point" 
   }
 }
 
-// Counts the dots from the picture's floor to its highest dot above the middle of a one-letter
-// label.
-fn height_above(frame: [Line], label: Char) -> Int {
-  rows = frame.map(line => line.plain().char_list())
-  floor = rows.find_where(row => row.has(label)) else panic("the label is missing")
-  column = (rows[floor].find(label) else panic("it was just found")) + 1
-  for at, row in rows[..floor] {
-    if row[column] is not '\u{2801}'..='\u{28ff}' { continue }
-    for down, bit in [0x01, 0x02, 0x04, 0x40] {
-      if (Int(row[column]) & bit) != 0 { return 4 * (floor - at) - down }
-    }
-  }
-
-  panic("there's no pleat above the label")
-}
-
 type Small = Int where -500 <= it <= 500
 
 test "printed heights follow the numbers, by the printed scale" (readings: [(Small, Small); 3]) {
   var log = "date,X,Z\nexample,10,-3\nmargin,0,0\n"
   for (x, z) in readings { log += "2026-01-01,{x},{z}\n" }
 
-  example = frames_of(log).first_where(frame => words_in(frame).starts_with("The one to match"))
-    else panic("there's no example")
-  key = words_in(example).words().list().last_items(2).map(word => word.to_float() else 0.0)
-  for at, frame in session_frames(log) {
-    (x, z) = readings[at]
-    for (label, exact) in [('X', 4.0 * F64(x - 10) / key[0]), ('Z', 4.0 * F64(z + 3) / key[1])] {
-      drawn = height_above(frame, label) - height_above(example, label)
-      expect (F64(drawn) - exact).abs() <= 0.500001
-    }
+  key = key_in(log).words().map(word => word.to_float() else panic("the key is made of numbers"))
+  (x_rises, z_rises) = (rises_in(log, "X"), rises_in(log, "Z"))
+  for at, (x, z) in readings {
+    expect (F64(x_rises[at]) - 4.0 * F64(x - 10) / key[0]).abs() <= 0.500001
+    expect (F64(z_rises[at]) - 4.0 * F64(z + 3) / key[1]).abs() <= 0.500001
   }
-}
-
-// A dot of a frame's picture. Its height counts from the picture's floor.
-data Dot { height: Int, ink: Ink }
-
-// The dots that are `x` dots from the film's left edge, from the top down.
-fn dots_at(frame: [Line], x: Int) -> List<Dot> {
-  floor = frame.find_last_where(
-    line => line.plain().char_list().any(c => c is '\u{2801}'..='\u{28ff}')
-  ) else panic("the frame has no picture")
-  var dots = List<Dot>()
-  for at, line in frame[..floor + 1] {
-    (character, ink) = line.runs.flat_map(run => run.text.char_list().map(c => (c, run.ink)))[x / 2]
-    if character is not '\u{2801}'..='\u{28ff}' { continue }
-    for down, bit in [[0x01, 0x02, 0x04, 0x40], [0x08, 0x10, 0x20, 0x80]][x % 2] {
-      if (Int(character) & bit) != 0 { dots.push(Dot { height: 4 * (floor - at) + 3 - down, ink }) }
-    }
-  }
-
-  dots
-}
-
-// The x of the middle of a label. One that can't be centered exactly is a dot to the left.
-fn middle_of(frame: [Line], label: Str) -> Int {
-  for line in frame {
-    if line.plain().cut_text(" {label} ") is (before, some(_)) {
-      return 2 * (before.char_count() + 1) + label.size
-    }
-  }
-
-  panic("the label {label} is missing")
 }
 
 // A column of a log. The length of its name and its numbers decides how wide the pleats are.
@@ -238,12 +160,6 @@ test "printed heights are true for the largest and the smallest numbers" {
   check_heights(columns[each(0..3)..])
 }
 
-fn check_edges(log: Str, by: Period? = none) {
-  lines = frames_of(log, by).join([])
-  width = unicode.display_width(lines[0].plain())
-  expect lines.all(line => unicode.display_width(line.plain()) == width)
-}
-
 fn log_with_text(text: Str) -> Text {
   quoted = "\"w{text.replace("\"", "\"\"")}\""
   var log = "title,{quoted}\ntheirs,{quoted}\nyours,{quoted}\ndate,{quoted},b,note\nexample,1,2\n"
@@ -338,17 +254,6 @@ test "a card has a border, and comes just before the session that it's about" {
   expect words_in(frames[4]).starts_with("No. 2 ")
 }
 
-// The words that are printed in the warm color.
-fn warm_words(frame: [Line]) -> Text {
-  words_in(frame.map(line => Line { runs: line.runs.filter(run => run.ink == :warm) }))
-}
-
-fn has_warm_dough(frame: [Line]) -> Bool {
-  frame.any(line => line.runs.any(run => run.ink == :warm and run.text.contains("⣿")))
-}
-
-fn is_warm(frame: [Line]) -> Bool { frame.any(line => line.runs.any(run => run.ink == :warm)) }
-
 const sample: [u8] = embed "../sample/dumplings.csv"
 
 test "the sample tells the spec's story" {
@@ -399,21 +304,6 @@ fn tempo_log(tempos: [Int]) -> Text {
   var log = "date,tempo (bpm)\nexample,120\n"
   for at, tempo in tempos { log += "2026-03-{(at + 1).zero_pad(2)},{tempo}\n" }
   log
-}
-
-// In order, every card after the opening one, and each frame that's warm or marked steady.
-fn cards_and_warmth(log: Str, by: Period? = none) -> List<Text> {
-  var said = List<Text>()
-  for frame in frames_of(log, by)[1..] {
-    words = words_in(frame)
-    if frame.any(line => line.plain().contains("╔")) {
-      said.push(words)
-    } else if is_warm(frame) or words.contains("steady") {
-      said.push("{words.words().list().first_items(2).join(" ")}: {warm_words(frame)}")
-    }
-  }
-
-  said
 }
 
 test "a pleat that's still climbing or falling isn't called steady" {
@@ -715,13 +605,6 @@ test "a week's frame is named for its Monday, and a pleat that's not measured ha
   ]
 }
 
-// The lines that have some of a dumpling in them, without their grain.
-fn pictures(frames: [List<Line>]) -> List<Text> {
-  frames.join([])
-    .map(line => line.runs.filter(run => run.ink != :shadow).map(run => run.text).join(""))
-    .filter(text => text.char_list().any(c => c is '\u{2801}'..='\u{28ff}'))
-}
-
 test "a wild reading that isn't typical changes no scale, width or height" {
   wild = new_year.replace("1200", each("1200", "999999999.999999"))
   expect words_in(frames_of(wild, :week)[1]).ends_with("stands for 20 bpm 2")
@@ -892,18 +775,6 @@ test "the frames of days, weeks and months, and their warmth, follow a plain mod
     expect words_in(frames[at]) == words
     expect is_warm(frames[at]) == is_steady
   }
-}
-
-// How many dots above the outline a pleat stands in each frame.
-fn rises_in(log: Str, label: Str, by: Period? = none) -> List<Int> {
-  example = frames_of(log, by)[1]
-  x = middle_of(example, label) + 1  // The label's size is odd, and the pleat's width even.
-  session_frames(log, by).map(frame => dots_at(frame, x)[0].height - dots_at(example, x)[0].height)
-}
-
-fn key_in(log: Str, by: Period? = none) -> Text {
-  words = words_in(frames_of(log, by)[1])
-  words.cut_text("one row of height stands for ").1 else panic("the key is missing")
 }
 
 test "a chosen scale isn't rounded, and a blank one is worked out" {
@@ -1097,10 +968,6 @@ fn log_with_blanks(readings: [Int], blanks: [Choice]) -> Text {
   }
 
   log
-}
-
-fn caption_of(frame: [Line]) -> Text {
-  words_in(frame).cut_text("“").1 else panic("the frame has no caption")
 }
 
 fn steady_captions(log: Str) -> List<Text> {
