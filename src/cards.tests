@@ -1,4 +1,5 @@
 import ./log_file
+import ./made_up_logs { daily }
 import ./period { Period }
 
 fn read(log: Str, by: Period? = none) -> Footage {
@@ -79,11 +80,6 @@ test "the opening card gives the earliest and the latest date" {
   expect opening(footage)[1].words == "4 sessions, from 31 December 2025 to 2 January 2027"
   expect opening(read("date,a\nexample,1\n2026-03-08,1\n2026-03-08,2"))[1].words
     == "2 sessions, on 8 March 2026"
-}
-
-// Daily sessions from 1 March 2026.
-fn daily(readings: [Int]) -> Text {
-  List.filled_by(readings.size, at => "2026-03-{(at + 1).zero_pad(2)},{readings[at]}\n").join("")
 }
 
 test "with a margin of 0, a match is the same as the example, and a drift is different" {

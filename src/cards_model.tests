@@ -1,6 +1,6 @@
 // Compares every word of every card with a slow model, which is written from README.md and
-// NOTES.md. The model is only told which pleats have settled, since reel.tests has a model for
-// that.
+// NOTES.md. The model is only told which pleats have settled, since settling_model.tests has a
+// model for that.
 import time
 import ./cards { Statement }
 import ./footage { Footage }

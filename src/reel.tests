@@ -2,6 +2,7 @@
 import time
 import unicode
 import ./log_file
+import ./made_up_logs { Walk, sample, tempo_log }
 import ./period { Period }
 import ./periods_model { period_name, sessions_by_frame, typical_of }
 import ./practice { Amount, Number }
@@ -9,6 +10,7 @@ import ./reel_tests/viewer {
   caption_of, cards_and_warmth, check_edges, dots_at, frames_of, has_warm_dough, is_warm, key_in,
   middle_of, pictures, rises_in, session_frames, warm_words, words_in,
 }
+import ./settling_model { model_steady_from }
 
 const scales_log = """
   date, tempo (bpm), slips, note
@@ -254,8 +256,6 @@ test "a card has a border, and comes just before the session that it's about" {
   expect words_in(frames[4]).starts_with("No. 2 ")
 }
 
-const sample: [u8] = embed "../sample/dumplings.csv"
-
 test "the sample tells the spec's story" {
   frames = frames_of(sample.utf8_lossy())
   cards_said = frames.map(frame => words_in(frame))
@@ -297,13 +297,6 @@ test "the warm dough stands above the settled pleat's label, and above no other"
     expect (dots[0].ink == :warm) == (at == settled)
     expect dots.any(dot => dot.ink == :warm) == (at == settled)
   }
-}
-
-// Daily sessions from 1 March 2026, toward 120 bpm with the default margin of 6.
-fn tempo_log(tempos: [Int]) -> Text {
-  var log = "date,tempo (bpm)\nexample,120\n"
-  for at, tempo in tempos { log += "2026-03-{(at + 1).zero_pad(2)},{tempo}\n" }
-  log
 }
 
 test "a pleat that's still climbing or falling isn't called steady" {
@@ -352,38 +345,6 @@ test "a pleat that rests, moves and rests again is only steady in its final rest
   ]
 }
 
-// README.md's rule, for an example of 0 with a margin of 2, worked out the slow way. Returns the
-// position of the first steady session.
-fn model_steady_from(readings: [Int?]) -> Int? {
-  if readings.last_items(3).all(reading => reading is none) { return none }
-
-  var run = List<Int>(), sessions = List<Int>()
-  for start in reverse 0..readings.size {
-    rest = readings[start..].filter_map(reading => reading)
-    if readings[start] is not none and rest.all(a => a.abs() > 2 and rest.all(b => a - b <= 2)) {
-      run = rest
-      sessions.insert(0, start)
-    }
-  }
-
-  var steady_from: Int? = none
-  for count in 5..=run.size {
-    ten = run[max(count - 10, 0)..count]
-    var signs = List<Int>()
-    for j in 0..ten.size {
-      for i in 0..j { signs.push((ten[j] - ten[i]).sign()) }
-    }
-
-    if F64(signs.sum().abs()) >= F64(signs.size) / 2.0 {
-      steady_from = none
-    } else if steady_from is none {
-      steady_from = sessions[count - 1]
-    }
-  }
-
-  steady_from
-}
-
 type Level = Int where -5 <= it <= 3
 type Wobble = Int where 0 <= it <= 2
 
@@ -404,27 +365,6 @@ test "the warm frames and the closing card follow a plain model" (
   }
 
   expect words_in(frames[frames.size - 1]).starts_with("This part was") == (warm_from is not none)
-}
-
-// Most steps stay within the margin, so that runs outlast the ten readings that are compared.
-type Step = Int where 0 <= it <= 30
-data Walk { steps: [Step; 16], is_falling: Bool }
-
-// A walk wanders, holds and drifts among 3, 4 and 5. Now and then it matches, strays or is blank.
-fn Walk.readings(self) -> List<Int?> {
-  var level = 0, readings = List<Int?>()
-  for step in @steps {
-    if step is 1..=5 { level = min(level + 1, 2) }
-    if step is 6..=8 { level = max(level - 1, 0) }
-    readings.push(match step {
-      20 => none
-      21 => 2
-      22 => 6
-      else => if @is_falling { 5 - level } else { 3 + level }
-    })
-  }
-
-  readings
 }
 
 // The sessions from `first` on that aren't blank.
