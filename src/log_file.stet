@@ -1,4 +1,6 @@
 // Reads a practice log from CSV. README.md describes the format.
+part stray_quotes
+
 import csv
 import printf
 import time
@@ -137,29 +139,6 @@ fn Header.check_not_shifted(self, row: Row) {
   }
 }
 
-// Whether the cells could be a scale row, or a session whose date is mistyped.
-fn Header.could_be_row(self, cells: [Text]) -> Bool {
-  if cells.size > @padded_width or @columns.any(column => column.at >= cells.size) { return false }
-
-  filled = @columns.map(column => cells[column.at]).filter(cell => not cell.is_empty())
-  (cells[0].lower_ascii() == "scale" or cells[0].bytes.any(byte => byte.is_digit()))
-    and not filled.is_empty()
-    and filled.all(cell => is_number(cell))
-}
-
-// Stray quotes can hide such a row. Each line is taken whole from the file's `lines`, since the
-// later quote may come before its numbers.
-fn Header.check_hides_no_row(self, row: Row, lines: [Str]) {
-  for line in lines[row.line..row.line + row.extra_lines] {
-    cells = line.replace("\"", "").split(',').map(cell => clean(cell))
-    if @could_be_row(cells) { fail unclosed_quote(row.line, cells[0]) }
-  }
-}
-
-fn unclosed_quote(line: Size, hidden_key: Str) -> Mistake {
-  Mistake { line, message: "a quote in this row isn't closed before the row for \"{hidden_key}\"" }
-}
-
 fn read_credits(rows: [Row]) -> Credits {
   var credits = Credits {}, keys = Set<Text>()
   for row in rows {
@@ -273,41 +252,11 @@ fn clean(cell: Str) -> Text {
   printf.replace_control_chars(unicode.trim(cell).words().list().join(" "))
 }
 
-// Two stray quotes, such as ditto marks, make one cell of all the rows between them. Returns the
-// first cell of a session or a margin row that was swallowed, since the reel would be false without
-// it. These need no header to be known, unlike those that check_hides_no_row looks for.
-fn swallowed_row(cell: Str) -> Text? {
-  for at, line in cell.split('\n').list() {
-    if at > 0 and line.cut(',') is (first, some(_)) {
-      key = unicode.trim(first)
-      if key.lower_ascii() == "margin" or time.Date.parse(key) is not none { return Text(key) }
-    }
-  }
-
-  none
-}
-
-// A ditto mark is a quote that's alone in its cell. So what lies between two of them begins with
-// the end of a cell, and ends with the start of one, whatever the rows in it hold.
-fn is_between_ditto_marks(cell: Str) -> Bool {
-  (first_line, some(_)) = cell.cut('\n') else return false
-  (first_line.is_blank() or first_line.trim().starts_with(",")) and cell.trim().ends_with(",")
-}
-
 fn read_rows(text: Str) -> List<Row> {
   repaired = csv.repair(text, ',', csv.Leniency { quotes: :allow_bare, trim_around_quotes: true })
   var reader = csv.reader(repaired, ','), rows = List<Row>()
   while (reader.next() catch e { fail Mistake { line: e.line, message: "{e.kind.message()}" } }) {
-    for cell in reader.row {
-      if swallowed_row(cell) is some(key) { fail unclosed_quote(reader.line, key) }
-
-      if is_between_ditto_marks(cell) {
-        fail Mistake {
-          line: reader.line,
-          message: "a ditto mark in this row opens a quote. Write out what it stands for",
-        }
-      }
-    }
+    for cell in reader.row { check_cell_hides_no_row(cell, reader.line) }
 
     cells = reader.row.map(cell => clean(cell))
     extra_lines = reader.row.sum(cell => cell.count("\n"))
@@ -319,6 +268,8 @@ fn read_rows(text: Str) -> List<Row> {
   rows
 }
 
+// Only the first mistake that's found is reported, so the order of these steps decides which. Stray
+// quotes are looked for before the body is read, since the row that it lacks may only be hidden.
 pub fn parse(bytes: [u8]) -> Practice {
   claim if succeeds { are_in_order(result.sessions) }
 
@@ -336,7 +287,7 @@ pub fn parse(bytes: [u8]) -> Practice {
   credits = read_credits(rows[..header_at])
   header = read_header(rows[header_at])
   lines = text.lines()
-  for row in rows[header_at + 1..] { header.check_hides_no_row(row, lines) }
+  for row in rows[header_at + 1..] { header.check_lines_hide_no_row(row, lines) }
 
   body = read_body(rows.split_off(header_at + 1), header)
   Practice {
