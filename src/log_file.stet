@@ -1,5 +1,5 @@
 // Reads a practice log from CSV. README.md describes the format.
-part stray_quotes
+part stray_commas, stray_quotes
 
 import csv
 import printf
@@ -23,17 +23,6 @@ fn Row.key(self) -> Text { @cells[0].lower_ascii() }
 fn Row.cell(self, column: Size) -> Str { @cells.get(column) else "" }
 
 fn Row.mistake(self, message: Str) -> Mistake { Mistake { line: @line, message } }
-
-fn Row.too_many_cells(self) -> Mistake {
-  @mistake("this row has too many cells. Put quotes around text that has a comma")
-}
-
-// Any cells past `width` have to be blank.
-fn Row.check_width(self, width: Size) {
-  if @cells.size > width and @cells[width..].any(cell => not cell.is_empty()) {
-    fail @too_many_cells()
-  }
-}
 
 fn Row.amount(self, column: Column) -> Amount? {
   cell = @cell(column.at)
@@ -105,37 +94,13 @@ fn read_header(row: Row) -> Header {
   Header { width, padded_width: row.cells.size, columns, note_at }
 }
 
-// A short row could have lost a cell from its middle, so each measurement needs at least a comma.
-fn Header.check_numbers_fit(self, row: Row) {
-  if @columns.first_where(column => column.at >= row.cells.size) is some(column) {
-    fail row.mistake("this row has too few cells: it ends before {column.name}")
-  }
-}
-
-// A stray comma, as in 1,200, pushes the rest of its row along. That can hide in a blank cell at
-// the row's end, or in the place of a note that was left off.
-fn Header.check_not_shifted(self, row: Row) {
-  row.check_width(@width)
-  if row.cells.size > @padded_width { fail row.too_many_cells() }
-
-  at = @note_at else return
-  note = row.cell(at)
-  is_last = at == @width - 1
-  match row.key() {
-    "example" if is_number(note) => fail row.mistake(
+// A column called "note" holds captions. If the example has a number there, it was meant to be a
+// measurement.
+fn Header.check_note_is_no_measurement(self, example: Row) {
+  if @note_at is some(at) and is_number(example.cell(at)) {
+    fail example.mistake(
       "the example has a number under \"note\", which is for captions. If that's a measurement, rename it"
     )
-    "card" if not note.is_empty() => fail row.mistake(
-      "the card row has words under \"note\". Put quotes around text that has a comma"
-    )
-    _ if is_last and is_number(note) => fail row.mistake(
-      "\"{note}\" is under \"note\". Write numbers without commas, or if it is a note, add a word to it"
-    )
-    "example" | "margin" | "scale" if is_last and note.get(0) is some('0'..='9') =>
-      fail row.mistake(
-        "\"{note}\" is under \"note\". Write numbers without commas or units, or if it is a note, begin it with a word"
-      )
-    else => {}
   }
 }
 
@@ -184,7 +149,13 @@ fn read_body(take rows: List<Row>, header: Header) -> Body {
   var named = Map<Text, Row>(), sessions = List<DatedRow>()
   for row in take rows {
     key = row.key()
-    header.check_not_shifted(row)
+
+    // A row can fail several of these, and the first gives the message. So a number under the
+    // example's "note" is put down to the column's name, unless the row is also too wide.
+    header.check_not_too_wide(row)
+    if key == "example" { header.check_note_is_no_measurement(row) }
+    header.check_nothing_spills_into_note(row, key)
+
     if key is "example" | "margin" | "scale" | "card" {
       if named.has(key) { fail row.mistake("there's already a row for \"{key}\"") }
       if key != "card" { header.check_numbers_fit(row) }
