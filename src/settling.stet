@@ -8,23 +8,24 @@ const frames_to_settle = 5
 const readings_to_compare = 10
 const blanks_to_lapse = 3
 
-// A pleat is judged on a list of these, with one for each frame in which it was measured. A
-// reading is scattered unless most of what was logged in that frame is within one margin of it.
-data Reading { value: Amount, is_scattered: Bool }
+// A pleat is judged on a list of these, with one for each frame in which it was measured. So a
+// position in that list isn't a frame's. `value` is the frame's reading, which is scattered unless
+// most of what was logged in that frame is within one margin of it.
+data Observation { value: Amount, is_scattered: Bool }
 
 // The spec functions here are README.md's rule. They use none of the code's functions or constants,
 // so that a slip in the code can't change the rule too.
 
-spec fn judged(track: Track) -> [Reading] {
-  measured.all_frames(track.measure).map(frame => reading_in(track, frame))
+spec fn observations_of(track: Track) -> [Observation] {
+  measured.all_frames(track.measure).map(frame => observation_in(track, frame))
 }
 
-spec fn reading_in(track: Track, frame: Int) -> Reading {
+spec fn observation_in(track: Track, frame: Int) -> Observation {
   some(some(value)) = track.measure.readings.get(frame) else {
-    return Reading { value: 0, is_scattered: true }  // A blank is never judged.
+    return Observation { value: 0, is_scattered: true }  // A blank is never judged.
   }
 
-  Reading {
+  Observation {
     value,
     is_scattered: not typical.most_are_near(track.measure.target, track.logged[frame], value),
   }
@@ -32,23 +33,23 @@ spec fn reading_in(track: Track, frame: Int) -> Reading {
 
 // From `since` on, no reading is scattered, and each is outside the example's margin, and within
 // one margin of each of the others.
-spec fn stays_apart(target: Target, readings: [Reading], since: Int) -> Bool {
-  0 <= since <= readings.size and every i in since..readings.size {
-    a = readings[i].value
-    not readings[i].is_scattered
+spec fn stays_apart(target: Target, observations: [Observation], since: Int) -> Bool {
+  0 <= since <= observations.size and every i in since..observations.size {
+    a = observations[i].value
+    not observations[i].is_scattered
       and (a.units - target.example.units).abs() > target.margin.units
-      and every j in since..readings.size {
-        a.units - readings[j].value.units <= target.margin.units
+      and every j in since..observations.size {
+        a.units - observations[j].value.units <= target.margin.units
       }
   }
 }
 
 // The closing run is the longest that stays apart.
-spec fn closing_run_start(target: Target, readings: [Reading]) -> Int {
-  claim 0 <= result <= readings.size
+spec fn closing_run_start(target: Target, observations: [Observation]) -> Int {
+  claim 0 <= result <= observations.size
 
-  range_list(0, readings.size).find_where(since => stays_apart(target, readings, since))
-    else readings.size
+  range_list(0, observations.size).find_where(since => stays_apart(target, observations, since))
+    else observations.size
 }
 
 // Of the pairs that the first `count` values make with later ones, how many more rise than fall.
@@ -67,17 +68,18 @@ spec fn has_trend(values: [Amount]) -> Bool {
 }
 
 // The reading is at least the run's fifth, and the run's last ten up to it have no trend.
-spec fn rests(readings: [Reading], run_start: Int, at: Int) -> Bool {
+spec fn rests(observations: [Observation], run_start: Int, at: Int) -> Bool {
   0 <= run_start
-    and run_start + 4 <= at < readings.size
-    and not has_trend(readings[max(run_start, at - 9)..at + 1].map(reading => reading.value))
+    and run_start + 4 <= at < observations.size
+    and not has_trend(observations[max(run_start, at - 9)..at + 1].map(one => one.value))
 }
 
 // The measure is at rest in this reading and in every later one.
-spec fn stays_at_rest(target: Target, readings: [Reading], at: Int) -> Bool {
+spec fn stays_at_rest(target: Target, observations: [Observation], at: Int) -> Bool {
   opaque
-  start = closing_run_start(target, readings)
-  0 <= at < readings.size and every later in at..readings.size { rests(readings, start, later) }
+  start = closing_run_start(target, observations)
+  0 <= at < observations.size
+    and every later in at..observations.size { rests(observations, start, later) }
 }
 
 // The measure has a reading in at least one of the last three frames.
@@ -93,7 +95,7 @@ pub spec fn is_steady(track: Track, frame: Int) -> Bool {
     and was_measured_lately(track)
     and stays_at_rest(
       track.measure.target,
-      judged(track),
+      observations_of(track),
       measured.count_before(track.measure, frame),
     )
 }
@@ -130,37 +132,45 @@ fn is_scattered(target: Target, logged: [Amount], center: Amount) -> Bool {
   2 * near <= logged.size
 }
 
-fn readings_in(track: Track, frames: [Int]) -> List<Reading> {
+fn observe(track: Track, frames: [Int]) -> List<Observation> {
   proved require frames == measured.all_frames(track.measure)
-  claim result == judged(track)
+  claim result == observations_of(track)
 
   frames.map(frame => {
     value = track.measure.readings[frame] else panic("a measured frame has a reading")
-    Reading { value, is_scattered: is_scattered(track.measure.target, track.logged[frame], value) }
+    Observation {
+      value,
+      is_scattered: is_scattered(track.measure.target, track.logged[frame], value),
+    }
   })
 }
 
 // Returns the first position from which the readings stay apart.
-fn start_of_last_plateau(target: Target, readings: [Reading]) -> Size {
-  claim stays_apart(target, readings, result)
-  claim result == 0 or not stays_apart(target, readings, result - 1)
-  claim result == closing_run_start(target, readings)
+fn start_of_closing_run(target: Target, observations: [Observation]) -> Size {
+  claim stays_apart(target, observations, result)
+  claim result == 0 or not stays_apart(target, observations, result - 1)
+  claim result == closing_run_start(target, observations)
 
-  last = readings.last() else return 0
+  last = observations.last() else return 0
   var low = last.value, high = last.value
-  for at in reverse 0..readings.size {
-    invariant every i in at..readings.size {
-      low <= readings[i].value <= high
-        and target.standing(readings[i].value) == :missed
-        and not readings[i].is_scattered
+  for at in reverse 0..observations.size {
+    invariant every i in at..observations.size {
+      low <= observations[i].value <= high
+        and target.standing(observations[i].value) == :missed
+        and not observations[i].is_scattered
     }
 
-    invariant any i in min(at, readings.size - 1)..readings.size { readings[i].value == low }
-    invariant any i in min(at, readings.size - 1)..readings.size { readings[i].value == high }
+    invariant any i in min(at, observations.size - 1)..observations.size {
+      observations[i].value == low
+    }
 
-    if readings[at].is_scattered { return at + 1 }
+    invariant any i in min(at, observations.size - 1)..observations.size {
+      observations[i].value == high
+    }
 
-    value = readings[at].value
+    if observations[at].is_scattered { return at + 1 }
+
+    value = observations[at].value
     low = min(low, value)
     high = max(high, value)
     if target.standing(value) == :matched or high.units - low.units > target.margin.units {
@@ -206,35 +216,35 @@ fn is_moving(values: [Amount]) -> Bool {
   2 * (rises - falls).abs() >= pairs
 }
 
-// The plateau is judged from its fifth reading on, by its last ten so far.
-fn is_at_rest(readings: [Reading], plateau_start: Size, at: Size) -> Bool {
-  require at < readings.size
-  claim result == rests(readings, plateau_start, at)
+// The closing run is judged from its fifth reading on, by its last ten so far.
+fn is_at_rest(observations: [Observation], run_start: Size, at: Size) -> Bool {
+  require at < observations.size
+  claim result == rests(observations, run_start, at)
 
-  if at + 1 - plateau_start < frames_to_settle { return false }
-  recent = readings[plateau_start..at + 1].last_items(readings_to_compare)
-  not is_moving(recent.map(reading => reading.value))
+  if at + 1 - run_start < frames_to_settle { return false }
+  recent = observations[run_start..at + 1].last_items(readings_to_compare)
+  not is_moving(recent.map(one => one.value))
 }
 
 // If the last reading is at rest, returns the position at which that unbroken rest began.
-fn start_of_final_rest(target: Target, readings: [Reading]) -> Size? {
+fn start_of_final_rest(target: Target, observations: [Observation]) -> Size? {
   claim if result is some(first) {
-    first < readings.size and stays_apart(target, readings, first - 4)
+    first < observations.size and stays_apart(target, observations, first - 4)
   }
 
-  claim every at in 0..readings.size {
-    stays_at_rest(target, readings, at) == (result is some(first) and first <= at)
+  claim every at in 0..observations.size {
+    stays_at_rest(target, observations, at) == (result is some(first) and first <= at)
   }
 
-  plateau_start = start_of_last_plateau(target, readings)
-  var rest_start = readings.size
-  while rest_start > 0 and is_at_rest(readings, plateau_start, rest_start - 1) {
-    invariant every at in rest_start..readings.size { rests(readings, plateau_start, at) }
+  run_start = start_of_closing_run(target, observations)
+  var rest_start = observations.size
+  while rest_start > 0 and is_at_rest(observations, run_start, rest_start - 1) {
+    invariant every at in rest_start..observations.size { rests(observations, run_start, at) }
 
     rest_start -= 1
   }
 
-  if rest_start == readings.size { none } else { rest_start }
+  if rest_start == observations.size { none } else { rest_start }
 }
 
 // `measure` is a position in the log's measures, and in the footage's tracks. Its cards count from
@@ -251,7 +261,7 @@ pub spec fn has_settled(tracks: [Track], one: Settled) -> Bool {
     and one.since < one.steady_at
     and track.measure.readings[one.since] is not none
     and measured.count_before(track.measure, one.steady_at + 1) == start + 5
-    and stays_apart(track.measure.target, judged(track), start)
+    and stays_apart(track.measure.target, observations_of(track), start)
 }
 
 fn settle(tracks: [Track], measure: Size) -> Settled? {
@@ -267,7 +277,7 @@ fn settle(tracks: [Track], measure: Size) -> Settled? {
   last = try frames.last()
   if last < track.size() - blanks_to_lapse { return none }
 
-  at = try start_of_final_rest(track.measure.target, readings_in(track, frames))
+  at = try start_of_final_rest(track.measure.target, observe(track, frames))
   Settled { measure, since: frames[at - (frames_to_settle - 1)], steady_at: frames[at] }
 }
 
@@ -371,7 +381,7 @@ pub proof fn blank_moves_no_settling(
   footage.keeps_own_readings(usual, pleat)
   footage.keeps_own_readings(with_blank, pleat)
   measured.keeps_measured_frames(track.measure, longer.measure, added)
-  prove judged(longer) == judged(track)
+  prove observations_of(longer) == observations_of(track)
   prove every frame in 0..track.size() {
     is_steady(longer, measured.moved(frame, added)) == (is_steady(track, frame) and not ends_blank)
   }
