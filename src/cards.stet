@@ -119,11 +119,11 @@ fn full_match_statement(footage: Footage, at: Size) -> Statement {
 fn statement_of(footage: Footage, fact: Fact) -> Statement {
   match fact.event {
     :quiet(pause) => Statement { words: "The log was quiet for {pause.days} days." }
-    :turn(measure, streak, is_whole_month) =>
-      turn_statement(footage, footage.tracks[measure].measure, streak, is_whole_month)
+    :turn(pleat, streak, is_whole_month) =>
+      turn_statement(footage, footage.tracks[pleat].measure, streak, is_whole_month)
     :full_match => full_match_statement(footage, fact.at)
     :own_place(spread) => {
-      measure = footage.tracks[spread.measure].measure
+      measure = footage.tracks[spread.pleat].measure
       Statement {
         words: "By {frame_text(footage, fact.at)}, the {measure.name} had found its own place.",
         evidence: "{range_text(footage, spread)}, {count_text(footage, spread.span)} in a row",
@@ -144,7 +144,7 @@ pub fn at_turning_points(footage: Footage, settled: [Settled]) -> List<List<Stat
 }
 
 fn range_text(footage: Footage, spread: Spread) -> Text {
-  measure = footage.tracks[spread.measure].measure
+  measure = footage.tracks[spread.pleat].measure
   range = if spread.low == spread.high {
     measure.with_unit(spread.low)
   } else {
@@ -157,7 +157,7 @@ fn range_text(footage: Footage, spread: Spread) -> Text {
 fn settled_evidence(footage: Footage, settled: Settled) -> Text {
   proved require settling.has_settled(footage.tracks, settled)
 
-  measure = footage.tracks[settled.measure].measure
+  measure = footage.tracks[settled.pleat].measure
   spread = facts.spread_until(footage.tracks, settled, footage.frames.size)
   range = range_text(footage, spread)
   example = measure.with_unit(measure.target.example)
@@ -175,7 +175,7 @@ pub fn closing(footage: Footage, settled: [Settled]) -> List<Statement> {
   }
 
   [own] + settled[1..].map(other => Statement {
-    words: "The {footage.tracks[other.measure].measure.name} held steady too.",
+    words: "The {footage.tracks[other.pleat].measure.name} held steady too.",
     evidence: settled_evidence(footage, other),
   })
 }

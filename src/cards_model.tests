@@ -156,9 +156,9 @@ fn Model.card(self, at: Size, settled: [Settled]) -> List<Text> {
   }
 
   if settled.first() is some(warm) and at == warm.steady_at {
-    range = @range(warm.measure, warm.since, at + 1)
+    range = @range(warm.pleat, warm.since, at + 1)
     five = if at == warm.since + 4 { "5" } else { "5 measured" }
-    event = "the {names[warm.measure]} had found its own place."
+    event = "the {names[warm.pleat]} had found its own place."
     said.push(match @by {
       none => "By {@day(at)}, {event} [{range}, {five} sessions in a row]"
       some(by) => "By {@period(by, at)}, {event} [typically {range}, {five} frames in a row]"
@@ -189,11 +189,11 @@ fn Model.closing(self, settled: [Settled]) -> List<Text> {
   }
 
   List.filled_by(settled.size, at => {
-    Settled { measure, since, .. } = settled[at]
-    words = if at == 0 { "This part was his." } else { "The {names[measure]} held steady too." }
-    range = @range(measure, since, @dates.size)
-    count = @count(@pattern(measure)[since..])
-    "{words} [{names[measure]}: {typically}{range} for the last {count}, where hers was 10 g]"
+    Settled { pleat, since, .. } = settled[at]
+    words = if at == 0 { "This part was his." } else { "The {names[pleat]} held steady too." }
+    range = @range(pleat, since, @dates.size)
+    count = @count(@pattern(pleat)[since..])
+    "{words} [{names[pleat]}: {typically}{range} for the last {count}, where hers was 10 g]"
   })
 }
 

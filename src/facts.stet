@@ -7,12 +7,12 @@ import ./settling { Settled }
 import ./turning_points { Pause, Turn }
 
 // The lowest and the highest of a measure's readings in a span of frames.
-pub data Spread { measure: Size, low: Amount, high: Amount, span: Span }
+pub data Spread { pleat: Size, low: Amount, high: Amount, span: Span }
 
 spec fn is_spread(tracks: [Track], spread: Spread) -> Bool {
-  if spread.measure >= tracks.size { return false }
+  if spread.pleat >= tracks.size { return false }
 
-  measure = tracks[spread.measure].measure
+  measure = tracks[spread.pleat].measure
   (readings, start, end) = (measure.readings, spread.span.start, spread.span.end)
   spread.span.is_of(measure)
     and (every at in start..end {
@@ -26,15 +26,15 @@ spec fn is_spread(tracks: [Track], spread: Spread) -> Bool {
 // `end`.
 pub fn spread_until(tracks: [Track], settled: Settled, end: Size) -> Spread {
   proved require settling.has_settled(tracks, settled)
-    and settled.since < end <= tracks[settled.measure].size()
-  claim is_spread(tracks, result) and result.measure == settled.measure
+    and settled.since < end <= tracks[settled.pleat].size()
+  claim is_spread(tracks, result) and result.pleat == settled.pleat
   claim result.span.start == settled.since and result.span.end == end
 
-  measure = tracks[settled.measure].measure
+  measure = tracks[settled.pleat].measure
   values = measure.readings[settled.since..end].filter_map(reading => reading)
   (some(low), some(high)) =
     (values.min(), values.max()) else panic("a settled measure has readings")
-  Spread { measure: settled.measure, low, high, span: Span(measure, settled.since, end) }
+  Spread { pleat: settled.pleat, low, high, span: Span(measure, settled.since, end) }
 }
 
 // Every session of the month in which the span begins is in the span, and was measured.
@@ -62,7 +62,7 @@ fn covers_month(sessions: [Session], measure: Measure, span: Span) -> Bool {
 
 pub type Event =
   | quiet(Pause)
-  | turn(measure: Size, turn: Turn, is_whole_month: Bool)
+  | turn(pleat: Size, turn: Turn, is_whole_month: Bool)
   | full_match
   | own_place(Spread)
 
@@ -74,39 +74,39 @@ spec fn is_in_log(footage: Footage, fact: Fact) -> Bool {
   fact.at < footage.frames.size and match fact.event {
     :quiet(pause) => turning_points.is_pause(sessions, pause.ends_at, pause.days)
       and footage.frames[fact.at].start <= pause.ends_at < footage.frames[fact.at].end
-    :turn(measure, turn, is_whole_month) => measure < tracks.size
+    :turn(pleat, turn, is_whole_month) => pleat < tracks.size
       and turn.span.start == fact.at
-      and turning_points.is_whole_turn(tracks[measure].measure, turn)
+      and turning_points.is_whole_turn(tracks[pleat].measure, turn)
       and is_whole_month
-        == (footage.by is none and has_whole_month(sessions, tracks[measure].measure, turn.span))
+        == (footage.by is none and has_whole_month(sessions, tracks[pleat].measure, turn.span))
     :full_match => tracks.size > 1 and turning_points.is_first_full_match(footage, fact.at)
-    :own_place(spread) => settling.is_warm(tracks, spread.measure, fact.at)
-      and settling.steady_from(tracks[spread.measure]) == fact.at
+    :own_place(spread) => settling.is_warm(tracks, spread.pleat, fact.at)
+      and settling.steady_from(tracks[spread.pleat]) == fact.at
       and spread.span.count == 5
       and spread.span.end == fact.at + 1
       and is_spread(tracks, spread)
   }
 }
 
-spec fn has_every_turn(footage: Footage, facts: [Fact], column: Int) -> Bool {
-  0 <= column < footage.tracks.size and every at in 0..footage.frames.size {
-    if turning_points.turns_at(footage.tracks[column].measure, at) {
+spec fn has_every_turn(footage: Footage, facts: [Fact], pleat: Int) -> Bool {
+  0 <= pleat < footage.tracks.size and every at in 0..footage.frames.size {
+    if turning_points.turns_at(footage.tracks[pleat].measure, at) {
       any fact in facts {
-        fact.at == at and fact.event is :turn(measure, _, _) and measure == column
+        fact.at == at and fact.event is :turn(turned, _, _) and turned == pleat
       }
     }
   }
 }
 
-fn turns_of(footage: Footage, column: Size) -> List<Fact> {
-  proved require column < footage.tracks.size
+fn turns_of(footage: Footage, pleat: Size) -> List<Fact> {
+  proved require pleat < footage.tracks.size
   claim every fact in result { is_in_log(footage, fact) }
-  claim has_every_turn(footage, result, column)
+  claim has_every_turn(footage, result, pleat)
 
-  (sessions, measure) = (footage.log.sessions, footage.tracks[column].measure)
+  (sessions, measure) = (footage.log.sessions, footage.tracks[pleat].measure)
   turning_points.turns(measure).map(turn => Fact {
     at: turn.span.start,
-    event: :turn(column, turn, footage.by is none and covers_month(sessions, measure, turn.span)),
+    event: :turn(pleat, turn, footage.by is none and covers_month(sessions, measure, turn.span)),
   })
 }
 
@@ -123,7 +123,7 @@ pub fn find(footage: Footage, settled: [Settled]) -> List<Fact> {
     }
   }
 
-  claim every column in 0..footage.tracks.size { has_every_turn(footage, result, column) }
+  claim every pleat in 0..footage.tracks.size { has_every_turn(footage, result, pleat) }
   claim every at in 0..footage.frames.size {
     if footage.tracks.size > 1 and turning_points.is_first_full_match(footage, at) {
       any fact in result { fact.at == at and fact.event is :full_match }
@@ -137,10 +137,10 @@ pub fn find(footage: Footage, settled: [Settled]) -> List<Fact> {
   pauses = turning_points.pauses(footage.log.sessions)
   var found =
     pauses.map(pause => Fact { at: footage.frame_of(pause.ends_at), event: :quiet(pause) })
-  for column in 0..footage.tracks.size {
-    invariant every done in 0..column { has_every_turn(footage, found, done) }
+  for pleat in 0..footage.tracks.size {
+    invariant every done in 0..pleat { has_every_turn(footage, found, done) }
 
-    found += turns_of(footage, column)
+    found += turns_of(footage, pleat)
   }
 
   // With one pleat, this would only be a card for one good day.

@@ -118,13 +118,13 @@ pub fn Stage.frame(self, footage: Footage, at: Size, warm: Size?) -> List<Line> 
   // Each pleat is drawn at its own reading's height, and only the warm one in the warm ink.
   proved require @is_for(footage)
   claim before dumpling.draw(_, drawn, belly_ink) {
-    belly_ink != :warm and drawn.size == footage.tracks.size and every column, pleat in drawn {
-      measure = footage.tracks[column].measure
-      (pleat.ink == :warm) == (warm == column)
+    belly_ink != :warm and drawn.size == footage.tracks.size and every pleat, one in drawn {
+      measure = footage.tracks[pleat].measure
+      (one.ink == :warm) == (warm == pleat)
         and if measure.readings[at] is some(reading) {
-          pleat.rise == scale.for_measure(measure).rise(reading)
+          one.rise == scale.for_measure(measure).rise(reading)
         } else {
-          pleat.rise is none
+          one.rise is none
         }
     }
   }
@@ -132,9 +132,9 @@ pub fn Stage.frame(self, footage: Footage, at: Size, warm: Size?) -> List<Line> 
   claim dumpling.draw.calls.size == 1
 
   tracks = footage.tracks
-  pleats = List.filled_by(tracks.size, column => Pleat {
-    rise: tracks[column].measure.readings[at].map(reading => @scales[column].rise(reading)),
-    ink: if warm == column { :warm } else { :sepia },
+  pleats = List.filled_by(tracks.size, pleat => Pleat {
+    rise: tracks[pleat].measure.readings[at].map(reading => @scales[pleat].rise(reading)),
+    ink: if warm == pleat { :warm } else { :sepia },
   })
 
   values = tracks.map(track => {

@@ -16,8 +16,8 @@ fn warm_pleat(tracks: [Track], settled: [Settled], frame: Size) -> Size? {
   }
 
   first = try settled.first()
-  is_measured = tracks[first.measure].measure.readings[frame] is not none
-  if is_measured and frame >= first.steady_at { first.measure } else { none }
+  is_measured = tracks[first.pleat].measure.readings[frame] is not none
+  if is_measured and frame >= first.steady_at { first.pleat } else { none }
 }
 
 // Passes each frame and each card to `show` as it's made. If a chosen scale is too small, it fails

@@ -247,15 +247,15 @@ fn start_of_final_rest(target: Target, observations: [Observation]) -> Size? {
   if rest_start == observations.size { none } else { rest_start }
 }
 
-// `measure` is a position in the log's measures, and in the footage's tracks. Its cards count from
+// `pleat` is a position in the log's measures, and in the footage's tracks. Its cards count from
 // the frame `since`, and it's first steady in the frame `steady_at`.
-pub data Settled { measure: Size, since: Size, steady_at: Size }
+pub data Settled { pleat: Size, since: Size, steady_at: Size }
 
 // The measure is first steady four measured frames after `since`, and stays apart from `since` on.
 pub spec fn has_settled(tracks: [Track], one: Settled) -> Bool {
-  if one.measure >= tracks.size { return false }
+  if one.pleat >= tracks.size { return false }
 
-  track = tracks[one.measure]
+  track = tracks[one.pleat]
   start = measured.count_before(track.measure, one.since)
   steady_from(track) == one.steady_at
     and one.since < one.steady_at
@@ -264,21 +264,21 @@ pub spec fn has_settled(tracks: [Track], one: Settled) -> Bool {
     and stays_apart(track.measure.target, observations_of(track), start)
 }
 
-fn settle(tracks: [Track], measure: Size) -> Settled? {
-  require measure < tracks.size
+fn settle(tracks: [Track], pleat: Size) -> Settled? {
+  require pleat < tracks.size
   claim if result is some(one) {
-    one.measure == measure and has_settled(tracks, one)
+    one.pleat == pleat and has_settled(tracks, one)
   } else {
-    steady_from(tracks[measure]) is none
+    steady_from(tracks[pleat]) is none
   }
 
-  track = tracks[measure]
+  track = tracks[pleat]
   frames = measured.frames(track.measure)
   last = try frames.last()
   if last < track.size() - blanks_to_lapse { return none }
 
   at = try start_of_final_rest(track.measure.target, observe(track, frames))
-  Settled { measure, since: frames[at - (frames_to_settle - 1)], steady_at: frames[at] }
+  Settled { pleat, since: frames[at - (frames_to_settle - 1)], steady_at: frames[at] }
 }
 
 // These are all of the measures that have settled, each with its first steady frame. They're in
@@ -287,13 +287,13 @@ pub spec fn is_ranking(tracks: [Track], settled: [Settled]) -> Bool {
   (every one in settled { has_settled(tracks, one) })
     and (every at, track in tracks {
       if steady_from(track) is not none {
-        any one in settled { one.measure == at }
+        any one in settled { one.pleat == at }
       }
     })
     and every j, later in settled {
       every earlier in settled[..j] {
         earlier.steady_at < later.steady_at
-          or (earlier.steady_at == later.steady_at and earlier.measure < later.measure)
+          or (earlier.steady_at == later.steady_at and earlier.pleat < later.pleat)
       }
     }
 }
@@ -301,7 +301,7 @@ pub spec fn is_ranking(tracks: [Track], settled: [Settled]) -> Bool {
 // Returns the measures that have settled, with the one that did so first at the front.
 pub fn find(tracks: [Track]) -> List<Settled> {
   claim every settled in result {
-    settled.measure < tracks.size and settle(tracks, settled.measure) == settled
+    settled.pleat < tracks.size and settle(tracks, settled.pleat) == settled
   }
 
   claim is_ranking(tracks, result)
@@ -309,16 +309,16 @@ pub fn find(tracks: [Track]) -> List<Settled> {
   // No measure that has settled is left out.
   claim every at, track in tracks {
     if any frame in 0..track.size() { is_steady(track, frame) } {
-      any settled in result { settled.measure == at }
+      any settled in result { settled.pleat == at }
     }
   }
 
   var found = List<Settled>()
   for at in 0..tracks.size {
-    invariant every one in found { one.measure < at and has_settled(tracks, one) }
+    invariant every one in found { one.pleat < at and has_settled(tracks, one) }
 
     invariant every j in 0..found.size {
-      every i in 0..j { found[i].measure < found[j].measure }
+      every i in 0..j { found[i].pleat < found[j].pleat }
     }
 
     if settle(tracks, at) is some(one) { found.push(one) }
@@ -332,7 +332,7 @@ pub fn find(tracks: [Track]) -> List<Settled> {
 pub proof fn is_really_different(tracks: [Track], settled: Settled) {
   require has_settled(tracks, settled)
 
-  spec measure = tracks[settled.measure].measure
+  spec measure = tracks[settled.pleat].measure
   spec (readings, size) = (measure.readings, measure.readings.size)
   spec (example, margin) = (measure.target.example.units, measure.target.margin.units)
   claim readings[settled.since..].count(reading => reading is not none) >= 5
@@ -348,9 +348,9 @@ pub proof fn is_really_different(tracks: [Track], settled: Settled) {
 // Nobody is told that a swing or a blank is steady. In each frame that the cards count, most of
 // what was logged is close to the reading that's shown.
 pub proof fn is_really_steady(tracks: [Track], settled: Settled, frame: Size) {
-  require has_settled(tracks, settled), settled.since <= frame < tracks[settled.measure].size()
+  require has_settled(tracks, settled), settled.since <= frame < tracks[settled.pleat].size()
 
-  spec track = tracks[settled.measure]
+  spec track = tracks[settled.pleat]
   claim if track.measure.readings[frame] is some(shown) {
     typical.most_are_near(track.measure.target, track.logged[frame], shown)
   } else {

@@ -36,7 +36,7 @@ test "a difference that isn't steady hasn't settled" {
 test "blanks are passed over, unless the last three frames have them" {
   run: List<Amount?> = [9, none, 19, 19, 19, none, none, none, 19, 19]
   expect settle([thumb(run + List.filled(each(0..=2), none))], 0)
-    == Settled { measure: 0, since: 2, steady_at: 9 }
+    == Settled { pleat: 0, since: 2, steady_at: 9 }
   expect settled_since(thumb(run + [none, none, none])) is none
   expect settled_since(thumb([19, 19, 19, none, 19, 19])) == 0
 }
@@ -57,7 +57,7 @@ test "a very slow climb passes, as does one after a dip, and a level pleat can m
 test "the measure that settled first comes first, and ties keep their order" {
   late = thumb([0, 19, 19, 19, 19, 19])
   early = thumb([9, 9, 9, 9, 9, 9])
-  expect find([late, early, thumb([14, 14, 14, 14, 14, 14]), early]).map(settled => settled.measure)
+  expect find([late, early, thumb([14, 14, 14, 14, 14, 14]), early]).map(settled => settled.pleat)
     == [1, 3, 0]
 }
 
