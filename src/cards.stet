@@ -5,7 +5,7 @@ import ./footage { Footage }
 import ./measured { Span }
 import ./practice { Measure, date_text, number_text }
 import ./settling { Settled }
-import ./turning_points { Turn }
+import ./turns { Turn }
 
 pub data Statement { words: Text, evidence: Text = "" }
 
@@ -118,7 +118,7 @@ fn full_match_statement(footage: Footage, at: Size) -> Statement {
 
 fn statement_of(footage: Footage, fact: Fact) -> Statement {
   match fact.event {
-    :quiet(pause) => Statement { words: "The log was quiet for {pause.days} days." }
+    :long_gap(gap) => Statement { words: "The log was quiet for {gap.days} days." }
     :turn(pleat, streak, is_whole_month) =>
       turn_statement(footage, footage.tracks[pleat].measure, streak, is_whole_month)
     :full_match => full_match_statement(footage, fact.at)

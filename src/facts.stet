@@ -1,10 +1,12 @@
 // Works out what the cards state, as plain numbers that can be proved against the log. cards.stet
 // only puts them into words.
 import ./footage { Footage, Track }
+import ./full_match
+import ./long_gaps { Gap }
 import ./measured { Span }
 import ./practice { Amount, Measure, Session, are_in_order }
 import ./settling { Settled }
-import ./turning_points { Pause, Turn }
+import ./turns { Turn }
 
 // The lowest and the highest of a measure's readings in a span of frames.
 pub data Spread { pleat: Size, low: Amount, high: Amount, span: Span }
@@ -61,7 +63,7 @@ fn covers_month(sessions: [Session], measure: Measure, span: Span) -> Bool {
 }
 
 pub type Event =
-  | quiet(Pause)
+  | long_gap(Gap)
   | turn(pleat: Size, turn: Turn, is_whole_month: Bool)
   | full_match
   | own_place(Spread)
@@ -72,14 +74,14 @@ pub data Fact { at: Size, event: Event }
 spec fn is_in_log(footage: Footage, fact: Fact) -> Bool {
   (sessions, tracks) = (footage.log.sessions, footage.tracks)
   fact.at < footage.frames.size and match fact.event {
-    :quiet(pause) => turning_points.is_pause(sessions, pause.ends_at, pause.days)
-      and footage.frames[fact.at].start <= pause.ends_at < footage.frames[fact.at].end
+    :long_gap(gap) => long_gaps.is_long(sessions, gap.ends_at, gap.days)
+      and footage.frames[fact.at].start <= gap.ends_at < footage.frames[fact.at].end
     :turn(pleat, turn, is_whole_month) => pleat < tracks.size
       and turn.span.start == fact.at
-      and turning_points.is_whole_turn(tracks[pleat].measure, turn)
+      and turns.is_whole_turn(tracks[pleat].measure, turn)
       and is_whole_month
         == (footage.by is none and has_whole_month(sessions, tracks[pleat].measure, turn.span))
-    :full_match => tracks.size > 1 and turning_points.is_first_full_match(footage, fact.at)
+    :full_match => tracks.size > 1 and full_match.is_first(footage, fact.at)
     :own_place(spread) => settling.is_warm(tracks, spread.pleat, fact.at)
       and settling.steady_from(tracks[spread.pleat]) == fact.at
       and spread.span.count == 5
@@ -90,7 +92,7 @@ spec fn is_in_log(footage: Footage, fact: Fact) -> Bool {
 
 spec fn has_every_turn(footage: Footage, facts: [Fact], pleat: Int) -> Bool {
   0 <= pleat < footage.tracks.size and every at in 0..footage.frames.size {
-    if turning_points.turns_at(footage.tracks[pleat].measure, at) {
+    if turns.turns_at(footage.tracks[pleat].measure, at) {
       any fact in facts {
         fact.at == at and fact.event is :turn(turned, _, _) and turned == pleat
       }
@@ -104,7 +106,7 @@ fn turns_of(footage: Footage, pleat: Size) -> List<Fact> {
   claim has_every_turn(footage, result, pleat)
 
   (sessions, measure) = (footage.log.sessions, footage.tracks[pleat].measure)
-  turning_points.turns(measure).map(turn => Fact {
+  turns.find(measure).map(turn => Fact {
     at: turn.span.start,
     event: :turn(pleat, turn, footage.by is none and covers_month(sessions, measure, turn.span)),
   })
@@ -118,14 +120,14 @@ pub fn find(footage: Footage, settled: [Settled]) -> List<Fact> {
   // None is left out.
   spec sessions = footage.log.sessions
   claim every at in 0..sessions.size {
-    if turning_points.is_pause(sessions, at, turning_points.gap_before(sessions, at)) {
-      any fact in result { fact.event is :quiet(pause) and pause.ends_at == at }
+    if long_gaps.is_long(sessions, at, long_gaps.gap_before(sessions, at)) {
+      any fact in result { fact.event is :long_gap(gap) and gap.ends_at == at }
     }
   }
 
   claim every pleat in 0..footage.tracks.size { has_every_turn(footage, result, pleat) }
   claim every at in 0..footage.frames.size {
-    if footage.tracks.size > 1 and turning_points.is_first_full_match(footage, at) {
+    if footage.tracks.size > 1 and full_match.is_first(footage, at) {
       any fact in result { fact.at == at and fact.event is :full_match }
     }
   }
@@ -134,9 +136,8 @@ pub fn find(footage: Footage, settled: [Settled]) -> List<Fact> {
     any fact in result { fact.event is :own_place(_) }
   }
 
-  pauses = turning_points.pauses(footage.log.sessions)
-  var found =
-    pauses.map(pause => Fact { at: footage.frame_of(pause.ends_at), event: :quiet(pause) })
+  gaps = long_gaps.find(footage.log.sessions)
+  var found = gaps.map(gap => Fact { at: footage.frame_of(gap.ends_at), event: :long_gap(gap) })
   for pleat in 0..footage.tracks.size {
     invariant every done in 0..pleat { has_every_turn(footage, found, done) }
 
@@ -144,7 +145,7 @@ pub fn find(footage: Footage, settled: [Settled]) -> List<Fact> {
   }
 
   // With one pleat, this would only be a card for one good day.
-  if footage.tracks.size > 1 and turning_points.first_full_match(footage) is some(at) {
+  if footage.tracks.size > 1 and full_match.first(footage) is some(at) {
     found.push(Fact { at, event: :full_match })
   }
 

@@ -8,7 +8,7 @@ fn turns_in(pattern: Str) -> List<Text> {
     else => none
   })
 
-  turns(Measure { name: "a", target: Target { example: 0, margin: 0 }, readings })
+  find(Measure { name: "a", target: Target { example: 0, margin: 0 }, readings })
     .map(turn => "{turn.standing.name} {turn.span.start}..{turn.span.end}")
 }
 
@@ -31,27 +31,4 @@ test "a streak goes on across blanks, and ends with its last reading" {
 test "a short lapse doesn't repeat the card, but a long one does" {
   expect turns_in("x===xx===") == ["matched 1..4"]
   expect turns_in("===xxx=xxx===") == ["missed 3..6", "matched 10..13"]
-}
-
-fn pauses_after(days: [Int]) -> List<Pause> {
-  first = time.Date { year: 2026, month: 1, day: 1 }
-  pauses(days.map(day => Session { date: first.plus_days(day) else panic("that's a date") }))
-}
-
-test "a pause is long for this log" {
-  expect pauses_after([0, 1, 2, 23]) == [Pause { ends_at: 3, days: 21 }]
-  expect pauses_after([0, 1, 2, 22]) == []
-  expect pauses_after([0, 0, 0, 30, 30, 30, 60, 60]) == []
-  expect pauses_after([0]) == [] and pauses_after([]) == []
-}
-
-test "a pause is at least three times the usual gap" {
-  expect pauses_after([0, 14, 28, 42, each(42..84)]) == []
-  expect pauses_after([0, 14, 28, 42, 84]) == [Pause { ends_at: 4, days: 42 }]
-}
-
-test "the usual gap is the median, or the shorter of two in the middle" {
-  expect pauses_after([0, 1, 12, 42]) == []
-  expect pauses_after([0, 1, 11, 41]) == [Pause { ends_at: 3, days: 30 }]
-  expect pauses_after([0, 1, 11, 41, 61]) == [Pause { ends_at: 3, days: 30 }]
 }

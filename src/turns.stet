@@ -1,8 +1,6 @@
-// Finds the moments in a log that deserve a title card.
-import time
-import ./footage { Footage }
+// Finds the turns in which a pleat comes to match the example, or drifts from it.
 import ./measured { Span }
-import ./practice { Measure, Session, Standing, are_in_order }
+import ./practice { Measure, Standing }
 
 // One good day isn't a turning point. It takes this many measured frames in a row.
 const frames_to_turn = 3
@@ -133,7 +131,7 @@ pub spec fn is_whole_turn(measure: Measure, turn: Turn) -> Bool {
     })
 }
 
-pub fn turns(measure: Measure) -> List<Turn> {
+pub fn find(measure: Measure) -> List<Turn> {
   claim every turn in result { is_whole_turn(measure, turn) }
 
   // No turn is overlooked, or found twice.
@@ -178,133 +176,4 @@ pub proof fn blank_moves_no_turn(measure: Measure, longer: Measure, added: Size)
 
   measured.keeps_measured_frames(measure, longer, added)
   prove standings_of(longer) == standings_of(measure)
-}
-
-spec fn all_match(footage: Footage, at: Int) -> Bool {
-  0 <= at < footage.frames.size and every track in footage.tracks {
-    measure = track.measure
-    measure.readings[at] is some(value)
-      and (value.units - measure.target.example.units).abs() <= measure.target.margin.units
-  }
-}
-
-pub spec fn is_first_full_match(footage: Footage, at: Int) -> Bool {
-  all_match(footage, at) and every earlier in 0..at { not all_match(footage, earlier) }
-}
-
-// Returns the first frame in which every measure matched.
-pub fn first_full_match(footage: Footage) -> Size? {
-  claim if result is some(at) {
-    is_first_full_match(footage, at)
-  } else {
-    every at in 0..footage.frames.size { not all_match(footage, at) }
-  }
-
-  for at in 0..footage.frames.size {
-    if footage.tracks.all(track => track.measure.standing(at) == :matched) { return at }
-  }
-
-  none
-}
-
-// The session `ends_at` came this many days after the one before it.
-pub data Pause { ends_at: Size, days: Int }
-
-// The days since the session before, or 0 if there's none.
-pub spec fn gap_before(sessions: [Session], at: Int) -> Int {
-  if 0 < at < sessions.size {
-    sessions[at].date.day_number() - sessions[at - 1].date.day_number()
-  } else {
-    0
-  }
-}
-
-// The gaps between days of practice, among the first `count` sessions.
-spec fn gaps_among(sessions: [Session], count: Int) -> [Int] {
-  if count <= 1 { return [] }
-
-  gap = gap_before(sessions, count - 1)
-  if gap > 0 { gaps_among(sessions, count - 1) + [gap] } else { gaps_among(sessions, count - 1) }
-}
-
-// The gap before this session is 21 days or more, and is three times at least half of the gaps.
-pub spec fn is_pause(sessions: [Session], at: Int, days: Int) -> Bool {
-  gaps = gaps_among(sessions, sessions.size)
-  days == gap_before(sessions, at)
-    and days >= 21
-    and 2 * gaps.count(gap => 3 * gap <= days) >= gaps.size
-}
-
-// Of an even number, this is the lower of the two in the middle.
-fn median(values: [Int]) -> Int {
-  require not values.is_empty()
-  claim every limit: Int {
-    (3 * result <= limit) == (2 * values.count(value => 3 * value <= limit) >= values.size)
-  }
-
-  sorted = values.sorted()
-  middle = (values.size - 1) / 2
-
-  // Either the first half is all within the limit, or none of the second half is.
-  prove every limit: Int {
-    (3 * sorted[middle] <= limit) == (2 * values.count(value => 3 * value <= limit) >= values.size)
-  } by {
-    if 3 * sorted[middle] <= limit {
-      prove sorted[..middle + 1].count(value => 3 * value <= limit) == middle + 1
-    } else {
-      prove sorted[middle..].count(value => 3 * value <= limit) == 0
-    }
-  }
-
-  sorted[middle]
-}
-
-// A pause is three weeks or more, and at least three times the log's usual gap, so that monthly
-// practice doesn't get a card every time.
-pub fn pauses(sessions: [Session]) -> List<Pause> {
-  claim every pause in result { is_pause(sessions, pause.ends_at, pause.days) }
-
-  // No pause is overlooked, or found twice.
-  claim every at in 1..sessions.size {
-    if is_pause(sessions, at, gap_before(sessions, at)) {
-      any pause in result { pause.ends_at == at }
-    }
-  }
-
-  claim every j in 0..result.size {
-    every i in 0..j { result[i].ends_at < result[j].ends_at }
-  }
-
-  var gaps = List<Pause>()
-  for at in 1..sessions.size {
-    invariant gaps.map(gap => gap.days) == gaps_among(sessions, at)
-    invariant every gap in gaps {
-      gap.ends_at < at and gap.days == gap_before(sessions, gap.ends_at)
-    }
-
-    invariant every done in 1..at {
-      if gap_before(sessions, done) > 0 {
-        any gap in gaps { gap.ends_at == done }
-      }
-    }
-
-    invariant every j in 0..gaps.size {
-      every i in 0..j { gaps[i].ends_at < gaps[j].ends_at }
-    }
-
-    days = time.days_between(sessions[at - 1].date, sessions[at].date)
-    if days > 0 { gaps.push(Pause { ends_at: at, days }) }
-  }
-
-  if gaps.is_empty() { return [] }
-  usual = median(gaps.map(gap => gap.days))
-  gaps.filter(gap => gap.days >= max(21, 3 * usual))
-}
-
-// Nobody is told that the log was quiet on a day when they practiced.
-pub proof fn pauses_are_quiet(sessions: [Session], at: Size, days: Int) {
-  require are_in_order(sessions), is_pause(sessions, at, days)
-
-  spec end = sessions[at].date.day_number()
-  claim every session in sessions { not (end - days < session.date.day_number() < end) }
 }
