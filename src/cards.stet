@@ -185,7 +185,7 @@ fn last_frame_statement(footage: Footage) -> Statement {
 
   last = footage.frames.size - 1
   matched = footage.tracks.count(track => track.measure.standing(last) == :matched)
-  blank = footage.tracks.count(track => track.measure.standing(last) == :unmeasured)
+  blank = footage.tracks.count(track => track.measure.standing(last) is none)
   pleats = footage.tracks.size.with_noun("pleat", "pleats")
   Statement {
     words: "In the last {counted(footage)}, {matched} of {pleats} matched {footage.log.credits.theirs}.",

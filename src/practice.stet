@@ -43,19 +43,20 @@ pub data Practice { credits: Credits, sessions: List<Session>, measures: List<Me
   where not measures.is_empty(),
     every measure in measures { measure.readings.size == sessions.size }
 
-pub type Standing = matched | missed | unmeasured
+pub type Standing = matched | missed
 
-pub fn Target.standing(self, reading: Amount?) -> Standing {
-  claim (result == :unmeasured) == (reading is none)
+// A blank has no standing.
+pub fn Target.standing(self, reading: Amount?) -> Standing? {
+  claim (result is none) == (reading is none)
   claim if reading is some(value) {
     (result == :matched) == (@example - @margin <= value <= @example + @margin)
   }
 
-  value = reading else return :unmeasured
+  value = try reading
   if (value.units - @example.units).abs() <= @margin.units { :matched } else { :missed }
 }
 
-pub fn Measure.standing(self, at: Size) -> Standing { @target.standing(@readings[at]) }
+pub fn Measure.standing(self, at: Size) -> Standing? { @target.standing(@readings[at]) }
 
 pub fn number_text(number: Number) -> Text { number.text().without_trailing_zeros() }
 

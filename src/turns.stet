@@ -5,12 +5,15 @@ import ./practice { Measure, Standing }
 // One good day isn't a turning point. It takes this many measured frames in a row.
 const frames_to_turn = 3
 
-// Turns are judged on these, so a streak's positions count only the frames that were measured.
+// Turns are judged on these. There's one for each reading, and none for a blank, so a position
+// among them isn't a frame's. `find` changes a Streak of these positions into a Span of frames.
 spec fn standings_of(measure: Measure) -> [Standing] {
-  measured.all_frames(measure).map(frame => measure.target.standing(measure.readings[frame]))
+  measured.all_frames(measure).map(frame => {
+    if measure.target.standing(measure.readings[frame]) == :matched { :matched } else { :missed }
+  })
 }
 
-// The frames from `start` up to, but not including, `end` all have this standing.
+// The readings from `start` up to, but not including, `end` all have this standing.
 data Streak { standing: Standing, start: Size, end: Size }
 
 fn streak_at(standings: [Standing], start: Size) -> Streak {
@@ -24,18 +27,17 @@ fn streak_at(standings: [Standing], start: Size) -> Streak {
   Streak { standing: standings[start], start, end }
 }
 
-// A turn lasts for three frames or more, and is a real change from an earlier frame.
+// A turn lasts for three readings or more, and is a real change from an earlier one.
 spec fn is_turn(standings: [Standing], streak: Streak) -> Bool {
   streak.start + 3 <= streak.end <= standings.size
     and (every at in streak.start..streak.end { standings[at] == streak.standing })
     and match streak.standing {
       :matched => standings[..streak.start].has(:missed)
       :missed => standings[..streak.start].has(:matched)
-      :unmeasured => false
     }
 }
 
-// The three frames just before `end` all have this standing.
+// The three readings just before `end` all have this standing.
 spec fn are_three(standings: [Standing], end: Int, standing: Standing) -> Bool {
   3 <= end <= standings.size
     and standings[end - 3] == standing
@@ -43,13 +45,13 @@ spec fn are_three(standings: [Standing], end: Int, standing: Standing) -> Bool {
     and standings[end - 1] == standing
 }
 
-// Before the frame `end`, there were three matches in a row, and no three misses in a row since.
+// Before the reading `end`, there were three matches in a row, and no three misses in a row since.
 spec fn holds_match(standings: [Standing], end: Int) -> Bool {
   if end <= 0 or are_three(standings, end, :missed) { return false }
   are_three(standings, end, :matched) or holds_match(standings, end - 1)
 }
 
-// README.md's rule for the frames in which a measure comes to match, or drifts.
+// README.md's rule for the readings at which a measure comes to match, or drifts.
 spec fn is_turning_point(standings: [Standing], start: Int) -> Bool {
   0 < start < standings.size
     and standings[start - 1] != standings[start]
@@ -60,7 +62,7 @@ spec fn is_turning_point(standings: [Standing], start: Int) -> Bool {
     }
 }
 
-// The streak begins at a turn, and is all of the frames in a row that have its standing.
+// The streak begins at a turn, and is all of the readings in a row that have its standing.
 spec fn is_whole_streak(standings: [Standing], streak: Streak) -> Bool {
   is_turn(standings, streak)
     and is_turning_point(standings, streak.start)
@@ -146,7 +148,9 @@ pub fn find(measure: Measure) -> List<Turn> {
   }
 
   frames = measured.frames(measure)
-  turning_streaks(frames.map(frame => measure.standing(frame))).map(streak => Turn {
+  standings =
+    frames.map(frame => measure.standing(frame) else panic("a measured frame has a reading"))
+  turning_streaks(standings).map(streak => Turn {
     standing: streak.standing,
     span: Span(measure, frames[streak.start], frames[streak.end - 1] + 1),
   })
@@ -157,7 +161,7 @@ pub proof fn counts_no_blank(measure: Measure, turn: Turn) {
   require is_whole_turn(measure, turn)
 
   spec readings = measure.readings[turn.span.start..turn.span.end]
-  claim turn.standing != :unmeasured and measure.standing(turn.span.start) == turn.standing
+  claim measure.standing(turn.span.start) == turn.standing
   claim every reading in readings {
     reading is none or measure.target.standing(reading) == turn.standing
   }
