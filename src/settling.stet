@@ -74,7 +74,7 @@ spec fn rests(observations: [Observation], run_start: Int, at: Int) -> Bool {
     and not has_trend(observations[max(run_start, at - 9)..at + 1].map(one => one.value))
 }
 
-// The measure is at rest in this reading and in every later one.
+// The pleat is at rest in this reading and in every later one.
 spec fn stays_at_rest(target: Target, observations: [Observation], at: Int) -> Bool {
   opaque
   start = closing_run_start(target, observations)
@@ -82,7 +82,7 @@ spec fn stays_at_rest(target: Target, observations: [Observation], at: Int) -> B
     and every later in at..observations.size { rests(observations, start, later) }
 }
 
-// The measure has a reading in at least one of the last three frames.
+// The pleat has a reading in at least one of the last three frames.
 spec fn was_measured_lately(track: Track) -> Bool {
   any frame in max(track.size() - 3, 0)..track.size() { track.measure.readings[frame] is not none }
 }
@@ -100,7 +100,7 @@ pub spec fn is_steady(track: Track, frame: Int) -> Bool {
     )
 }
 
-// The first frame in which the measure is steady, if it has settled.
+// The first frame in which the pleat is steady, if it has settled.
 pub spec fn steady_from(track: Track) -> Int? {
   opaque
 
@@ -251,7 +251,7 @@ fn start_of_final_rest(target: Target, observations: [Observation]) -> Size? {
 // the frame `since`, and it's first steady in the frame `steady_at`.
 pub data Settled { pleat: Size, since: Size, steady_at: Size }
 
-// The measure is first steady four measured frames after `since`, and stays apart from `since` on.
+// The pleat is first steady four measured frames after `since`, and stays apart from `since` on.
 pub spec fn has_settled(tracks: [Track], one: Settled) -> Bool {
   if one.pleat >= tracks.size { return false }
 
@@ -281,13 +281,13 @@ fn settle(tracks: [Track], pleat: Size) -> Settled? {
   Settled { pleat, since: frames[at - (frames_to_settle - 1)], steady_at: frames[at] }
 }
 
-// These are all of the measures that have settled, each with its first steady frame. They're in
+// These are all of the pleats that have settled, each with its first steady frame. They're in
 // order of that frame, and then from left to right.
 pub spec fn is_ranking(tracks: [Track], settled: [Settled]) -> Bool {
   (every one in settled { has_settled(tracks, one) })
-    and (every at, track in tracks {
+    and (every pleat, track in tracks {
       if steady_from(track) is not none {
-        any one in settled { one.pleat == at }
+        any one in settled { one.pleat == pleat }
       }
     })
     and every j, later in settled {
@@ -298,7 +298,7 @@ pub spec fn is_ranking(tracks: [Track], settled: [Settled]) -> Bool {
     }
 }
 
-// Returns the measures that have settled, with the one that did so first at the front.
+// Returns the pleats that have settled, with the one that did so first at the front.
 pub fn find(tracks: [Track]) -> List<Settled> {
   claim every settled in result {
     settled.pleat < tracks.size and settle(tracks, settled.pleat) == settled
@@ -306,22 +306,15 @@ pub fn find(tracks: [Track]) -> List<Settled> {
 
   claim is_ranking(tracks, result)
 
-  // No measure that has settled is left out.
-  claim every at, track in tracks {
-    if any frame in 0..track.size() { is_steady(track, frame) } {
-      any settled in result { settled.pleat == at }
-    }
-  }
-
   var found = List<Settled>()
-  for at in 0..tracks.size {
-    invariant every one in found { one.pleat < at and has_settled(tracks, one) }
+  for pleat in 0..tracks.size {
+    invariant every one in found { one.pleat < pleat and has_settled(tracks, one) }
 
     invariant every j in 0..found.size {
       every i in 0..j { found[i].pleat < found[j].pleat }
     }
 
-    if settle(tracks, at) is some(one) { found.push(one) }
+    if settle(tracks, pleat) is some(one) { found.push(one) }
   }
 
   found.sorted_by(settled => settled.steady_at)
