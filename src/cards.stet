@@ -1,11 +1,11 @@
-// Words the title cards. Each statement comes with the numbers that it rests on.
-import time
+// Words the title cards. Each statement comes with the numbers that it rests on. wording.stet has
+// the words that `--by` changes.
 import ./facts { Fact, Spread }
 import ./footage { Footage }
-import ./measured { Span }
 import ./practice { Measure, date_text, number_text }
 import ./settling { Settled }
 import ./turns { Turn }
+import ./wording { Wording, frame_name, month_name }
 
 pub data Statement { words: Text, evidence: Text = "" }
 
@@ -21,43 +21,7 @@ pub fn opening(footage: Footage) -> List<Statement> {
     "from {date_text(first.date)} to {date_text(last.date)}"
   }
 
-  basis = footage.by.map(period => "the typical reading of each {period.name}") else ""
-  [title, Statement { words: "{count}, {span}", evidence: basis }]
-}
-
-// The year is only given if the log has more than one.
-fn month_text(footage: Footage, at: Size) -> Text {
-  (sessions, date) = (footage.log.sessions, footage.date(at))
-  month = time.month_names[date.month - 1]
-  is_one_year = sessions[0].date.year == sessions[sessions.size - 1].date.year
-  if is_one_year { month } else { "{month} {date.year}" }
-}
-
-// A session's day, or all of a period.
-fn frame_text(footage: Footage, at: Size) -> Text {
-  date = footage.date(at)
-  footage.by.map(period => period.phrase(date)) else "{date.day} {month_text(footage, at)}"
-}
-
-// As in "On 8 March" or "In the week of 2 March 2026".
-fn during(footage: Footage, at: Size) -> Text {
-  preposition = if footage.by is none | some(:day) { "On" } else { "In" }
-  "{preposition} {frame_text(footage, at)}"
-}
-
-// A card about periods mustn't claim for every session what's only typical.
-fn typically(footage: Footage) -> Str {
-  if footage.by is none { "" } else { "typically " }
-}
-
-fn counted(footage: Footage) -> Str {
-  if footage.by is none { "session" } else { "frame" }
-}
-
-// As in "5 sessions", or "5 measured sessions" if a blank was passed over.
-fn count_text(footage: Footage, span: Span) -> Text {
-  which = if span.has_blank() { "measured " } else { "" }
-  "{span.count} {which}{counted(footage)}s"
+  [title, Statement { words: "{count}, {span}", evidence: Wording(footage).basis }]
 }
 
 fn turn_statement(
@@ -66,7 +30,7 @@ fn turn_statement(
   turn: Turn,
   is_whole_month: Bool,
 ) -> Statement {
-  theirs = footage.log.credits.theirs
+  (wording, theirs) = (Wording(footage), footage.log.credits.theirs)
   margin = measure.with_unit(measure.target.margin)
   is_exact = measure.target.margin == 0
   (event, distance) = if turn.standing == :matched {
@@ -82,37 +46,25 @@ fn turn_statement(
   }
 
   when = if is_whole_month {
-    "In {month_text(footage, turn.span.start)}"
+    "In {month_name(footage, turn.span.start)}"
   } else {
-    during(footage, turn.span.start)
+    wording.during(footage, turn.span.start)
   }
 
-  how_often = if footage.by is not none and turn.standing == :matched {
-    "more often than not, "
-  } else {
-    ""
-  }
-
-  count = count_text(footage, turn.span)
-
+  how_often = if turn.standing == :matched { wording.how_often } else { "" }
+  count = wording.count(turn.span)
   stop = if [".", "!", "?"].any(mark => event.ends_with(mark)) { "" } else { "." }
   Statement {
     words: "{when}, {how_often}{event}{stop}",
-    evidence: "{measure.name}: {typically(footage)}{distance} {theirs}, {count} in a row",
+    evidence: "{measure.name}: {wording.typically}{distance} {theirs}, {count} in a row",
   }
 }
 
 fn full_match_statement(footage: Footage, at: Size) -> Statement {
-  theirs = footage.log.credits.theirs
-  (event, whole) = if footage.by is none {
-    ("every pleat matched {theirs}", "log")
-  } else {
-    ("each pleat matched {theirs} more often than not", "reel")
-  }
-
+  wording = Wording(footage)
   Statement {
-    words: "{during(footage, at)}, {event}.",
-    evidence: "for the first time in this {whole}",
+    words: "{wording.during(footage, at)}, {wording.full_match}.",
+    evidence: "for the first time in this {wording.reel_noun}",
   }
 }
 
@@ -123,10 +75,10 @@ fn statement_of(footage: Footage, fact: Fact) -> Statement {
       turn_statement(footage, footage.tracks[pleat].measure, streak, is_whole_month)
     :full_match => full_match_statement(footage, fact.at)
     :own_place(spread) => {
-      measure = footage.tracks[spread.pleat].measure
+      (wording, measure) = (Wording(footage), footage.tracks[spread.pleat].measure)
       Statement {
-        words: "By {frame_text(footage, fact.at)}, the {measure.name} had found its own place.",
-        evidence: "{range_text(footage, spread)}, {count_text(footage, spread.span)} in a row",
+        words: "By {frame_name(footage, fact.at)}, the {measure.name} had found its own place.",
+        evidence: "{range_text(wording, measure, spread)}, {wording.count(spread.span)} in a row",
       }
     }
   }
@@ -143,25 +95,24 @@ pub fn at_turning_points(footage: Footage, settled: [Settled]) -> List<List<Stat
   cards
 }
 
-fn range_text(footage: Footage, spread: Spread) -> Text {
-  measure = footage.tracks[spread.pleat].measure
+fn range_text(wording: Wording, measure: Measure, spread: Spread) -> Text {
   range = if spread.low == spread.high {
     measure.with_unit(spread.low)
   } else {
     "{number_text(spread.low)} to {measure.with_unit(spread.high)}"
   }
 
-  "{typically(footage)}{range}"
+  "{wording.typically}{range}"
 }
 
 fn settled_evidence(footage: Footage, settled: Settled) -> Text {
   proved require settling.has_settled(footage.tracks, settled)
 
-  measure = footage.tracks[settled.pleat].measure
+  (wording, measure) = (Wording(footage), footage.tracks[settled.pleat].measure)
   spread = facts.spread_until(footage.tracks, settled, footage.frames.size)
-  range = range_text(footage, spread)
+  range = range_text(wording, measure, spread)
   example = measure.with_unit(measure.target.example)
-  stretch = "the last {count_text(footage, spread.span)}"
+  stretch = "the last {wording.count(spread.span)}"
   "{measure.name}: {range} for {stretch}, where {footage.log.credits.theirs} was {example}"
 }
 
@@ -187,8 +138,9 @@ fn last_frame_statement(footage: Footage) -> Statement {
   matched = footage.tracks.count(track => track.measure.standing(last) == :matched)
   blank = footage.tracks.count(track => track.measure.standing(last) is none)
   pleats = footage.tracks.size.with_noun("pleat", "pleats")
+  (noun, theirs) = (Wording(footage).frame_noun, footage.log.credits.theirs)
   Statement {
-    words: "In the last {counted(footage)}, {matched} of {pleats} matched {footage.log.credits.theirs}.",
+    words: "In the last {noun}, {matched} of {pleats} matched {theirs}.",
     evidence: if blank == 0 { "" } else { "{blank.with_noun("was", "were")} not measured" },
   }
 }

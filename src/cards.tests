@@ -1,3 +1,4 @@
+import time
 import ./log_file
 import ./made_up_logs { daily }
 import ./period { Period }
