@@ -2,7 +2,7 @@
 // the words that `--by` changes.
 import ./facts { Fact, Spread }
 import ./footage { Footage }
-import ./practice { Measure, date_text, number_text }
+import ./practice { Measure, Standing, date_text, number_text }
 import ./settling { Settled }
 import ./turns { Turn }
 import ./wording { Wording, frame_name, month_name }
@@ -24,39 +24,37 @@ pub fn opening(footage: Footage) -> List<Statement> {
   [title, Statement { words: "{count}, {span}", evidence: Wording(footage).basis }]
 }
 
-fn turn_statement(
-  footage: Footage,
-  measure: Measure,
-  turn: Turn,
-  is_whole_month: Bool,
-) -> Statement {
-  (wording, theirs) = (Wording(footage), footage.log.credits.theirs)
+// What happened in a turn. The log may have its own words for a match.
+fn turn_event(wording: Wording, measure: Measure, standing: Standing, theirs: Str) -> Text {
+  match standing {
+    :matched => wording.how_often + (measure.card_words else "the {measure.name} matched {theirs}")
+    :missed => "the {measure.name} drifted from {theirs}"
+  }
+}
+
+// How far a turn's readings were from the example, as in "within 0.5 g of".
+fn distance_text(measure: Measure, standing: Standing) -> Text {
   margin = measure.with_unit(measure.target.margin)
   is_exact = measure.target.margin == 0
-  (event, distance) = if turn.standing == :matched {
-    (
-      measure.card_words else "the {measure.name} matched {theirs}",
-      if is_exact { "the same as" } else { "within {margin} of" },
-    )
-  } else {
-    (
-      "the {measure.name} drifted from {theirs}",
-      if is_exact { "different from" } else { "more than {margin} from" },
-    )
+  match standing {
+    :matched => if is_exact { "the same as" } else { "within {margin} of" }
+    :missed => if is_exact { "different from" } else { "more than {margin} from" }
   }
+}
 
-  when = if is_whole_month {
-    "In {month_name(footage, turn.span.start)}"
-  } else {
-    wording.during(footage, turn.span.start)
-  }
+// A log's own words may already end their sentence.
+fn with_full_stop(words: Str) -> Text {
+  if [".", "!", "?"].any(mark => words.ends_with(mark)) { words } else { "{words}." }
+}
 
-  how_often = if turn.standing == :matched { wording.how_often } else { "" }
-  count = wording.count(turn.span)
-  stop = if [".", "!", "?"].any(mark => event.ends_with(mark)) { "" } else { "." }
+fn turn_statement(footage: Footage, pleat: Size, turn: Turn, is_whole_month: Bool) -> Statement {
+  (wording, theirs) = (Wording(footage), footage.log.credits.theirs)
+  (measure, at) = (footage.tracks[pleat].measure, turn.span.start)
+  when = if is_whole_month { "In {month_name(footage, at)}" } else { wording.during(footage, at) }
+  distance = "{wording.typically}{distance_text(measure, turn.standing)} {theirs}"
   Statement {
-    words: "{when}, {how_often}{event}{stop}",
-    evidence: "{measure.name}: {wording.typically}{distance} {theirs}, {count} in a row",
+    words: with_full_stop("{when}, {turn_event(wording, measure, turn.standing, theirs)}"),
+    evidence: "{measure.name}: {distance}, {wording.count(turn.span)} in a row",
   }
 }
 
@@ -68,19 +66,20 @@ fn full_match_statement(footage: Footage, at: Size) -> Statement {
   }
 }
 
+fn own_place_statement(footage: Footage, at: Size, spread: Spread) -> Statement {
+  (wording, measure) = (Wording(footage), footage.tracks[spread.pleat].measure)
+  Statement {
+    words: "By {frame_name(footage, at)}, the {measure.name} had found its own place.",
+    evidence: "{range_text(wording, measure, spread)}, {wording.count(spread.span)} in a row",
+  }
+}
+
 fn statement_of(footage: Footage, fact: Fact) -> Statement {
   match fact.event {
     :long_gap(gap) => Statement { words: "The log was quiet for {gap.days} days." }
-    :turn(pleat, streak, is_whole_month) =>
-      turn_statement(footage, footage.tracks[pleat].measure, streak, is_whole_month)
+    :turn(pleat, turn, is_whole_month) => turn_statement(footage, pleat, turn, is_whole_month)
     :full_match => full_match_statement(footage, fact.at)
-    :own_place(spread) => {
-      (wording, measure) = (Wording(footage), footage.tracks[spread.pleat].measure)
-      Statement {
-        words: "By {frame_name(footage, fact.at)}, the {measure.name} had found its own place.",
-        evidence: "{range_text(wording, measure, spread)}, {wording.count(spread.span)} in a row",
-      }
-    }
+    :own_place(spread) => own_place_statement(footage, fact.at, spread)
   }
 }
 
