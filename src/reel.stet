@@ -2,10 +2,10 @@
 import ./cards
 import ./film { Film }
 import ./footage { Footage, Track }
-import ./frames { Stage }
 import ./ink { Line }
 import ./scale
 import ./settling { Settled }
+import ./stage { Stage }
 
 // Only the pleat that was steady first is warm, from then on, in the frames where it was measured.
 fn warm_pleat(tracks: [Track], settled: [Settled], frame: Size) -> Size? {

@@ -1,4 +1,5 @@
-// Lays out a frame: its heading, its dumpling, and a label under each pleat.
+// Lays out what's printed on the film: each frame of the footage, with its heading, its dumpling
+// and a label under each pleat, and also the example and the cards.
 import unicode
 import ./cards { Statement }
 import ./dumpling { Pleat, Shape }
