@@ -5,12 +5,10 @@ import csv
 import printf
 import time
 import unicode
+import ./mistake { Mistake }
 import ./practice {
   Amount, ChosenScale, Credits, Measure, Number, Practice, Session, Target, are_in_order,
 }
-
-// `line` is none if the mistake is that something is missing from the whole log.
-pub data Mistake { line: Size?, message: Text }
 
 // A row of the file, with its cells trimmed and made safe to print. Its quoted cells may run
 // onto `extra_lines` more lines.

@@ -1,5 +1,5 @@
 // Turns a measure's numbers into pleat heights. A measure gets one scale for the whole reel.
-import ./log_file { Mistake }
+import ./mistake { Mistake }
 import ./practice { Amount, Measure, Number }
 
 // A row of text holds four dots of the picture.

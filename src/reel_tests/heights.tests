@@ -1,7 +1,7 @@
 // Reads the pleats' heights back from the printed dots, on worked-out scales and then chosen ones.
 import ../ink { Line }
-import ../log_file
 import ../made_up_logs { Walk, tempo_log }
+import ../mistake { Mistake }
 import ../period { Period }
 import ../practice { Amount, Number }
 import ./viewer {
@@ -165,7 +165,7 @@ test "a chosen scale only has to fit each week's typical reading" {
 
   wild = log.replace("96", "960")
   expect frames_of(wild, :week) == frames_of(log, :week)
-  expect frames_of(wild, each(none, :day)) fails log_file.Mistake { line: 3, .. }
+  expect frames_of(wild, each(none, :day)) fails Mistake { line: 3, .. }
 }
 
 test "a scale row that's all blank changes nothing" {
@@ -177,7 +177,7 @@ test "a chosen scale is only refused once a height rounds to more than three row
   (sign, rise) = each(("", 12), ("-", -12))
   log = "date,tempo\nexample,0\nscale,8\n2026-01-05,{sign}"
   expect rises_in("{log}24.999999", "tempo") == [rise]
-  expect frames_of("{log}25") fails log_file.Mistake { line: 3, .. }
+  expect frames_of("{log}25") fails Mistake { line: 3, .. }
 }
 
 test "the largest and the smallest scales can be chosen" {
@@ -185,10 +185,7 @@ test "the largest and the smallest scales can be chosen" {
   expect rises_in("{log}scale,1000000000\n2026-01-05,1000000000", "tempo") == [8]
   expect key_in("{log}scale,0.000001") == "0.000001"
   expect rises_in("{log}scale,0.000001\n2026-01-05,-999999999.999997", "tempo") == [12]
-  expect frames_of("{log}scale,0.000001\n2026-01-05,1000000000") fails log_file.Mistake {
-    line: 3,
-    ..,
-  }
+  expect frames_of("{log}scale,0.000001\n2026-01-05,1000000000") fails Mistake { line: 3, .. }
 }
 
 type PerRow = Int where 1 <= it <= 1000
@@ -208,7 +205,7 @@ test "a scale row is refused if a pleat wouldn't fit, and otherwise sets just th
   })
 
   if is_too_small {
-    expect frames_of(log + scale_row) fails log_file.Mistake { line: 7, .. }
+    expect frames_of(log + scale_row) fails Mistake { line: 7, .. }
     return
   }
 
