@@ -32,6 +32,8 @@ pub fn play(footage: Footage, show: fn([Line])) {
   claim succeeds == every track in footage.tracks { scale.fits(track.measure) }
   claim if fails { Film.next_frame never called } except [show]
 
+  for track in footage.tracks { scale.check_fits(track.measure) }
+
   stage = Stage(footage)
   settled = settling.find(footage.tracks)
   var film = copy stage.film

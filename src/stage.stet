@@ -42,10 +42,8 @@ pub spec fn Stage.is_for(self, footage: Footage) -> Bool {
 }
 
 pub fn Stage.new(footage: Footage) -> Stage {
-  claim if succeeds { result.is_for(footage) }
-  claim succeeds == every track in footage.tracks { scale.fits(track.measure) }
-
-  for track in footage.tracks { scale.check_fits(track.measure) }
+  proved require every track in footage.tracks { scale.fits(track.measure) }
+  claim result.is_for(footage)
 
   scales = footage.tracks.map(track => scale.for_measure(track.measure))
   var pleat_columns = max(min_pleat_columns, min_dumpling_columns / scales.size)
