@@ -77,14 +77,20 @@ fn miss(measure: Measure, reading: Amount) -> Number {
   (Number(reading) - measure.target.example).abs()
 }
 
-fn comparison(measure: Measure, at: Size) -> Text {
-  claim (result == "matches") == (measure.standing(at) == :matched)
+// The two rows of a pleat's label that tell of its reading, as in "27 mm" above "▼ 5".
+data ReadingLabel { value: Text, comparison: Text }
 
-  value = measure.readings[at] else return "measured"
-  if measure.target.standing(value) == :matched { return "matches" }
+fn ReadingLabel.new(measure: Measure, at: Size) -> ReadingLabel {
+  claim (result.comparison == "matches") == (measure.standing(at) == :matched)
 
-  arrow = if value > measure.target.example { "▲" } else { "▼" }
-  "{arrow} {number_text(miss(measure, value))}"
+  // "not measured" gets a word on each row. On one, it would wrap under a narrow pleat, and make
+  // the frame taller.
+  reading = measure.readings[at] else return ReadingLabel { value: "not", comparison: "measured" }
+  value = measure.with_unit(reading)
+  if measure.standing(at) == :matched { return ReadingLabel { value, comparison: "matches" } }
+
+  arrow = if reading > measure.target.example { "▲" } else { "▼" }
+  ReadingLabel { value, comparison: "{arrow} {number_text(miss(measure, reading))}" }
 }
 
 // As in "4 of 7 matched".
@@ -136,19 +142,13 @@ pub fn Stage.frame(self, footage: Footage, at: Size, warm: Size?) -> List<Line> 
     ink: if warm == pleat { :warm } else { :sepia },
   })
 
-  values = tracks.map(track => {
-    if track.measure.readings[at] is some(reading) {
-      track.measure.with_unit(reading)
-    } else {
-      "not"
-    }
-  })
+  reading_labels = tracks.map(track => ReadingLabel(track.measure, at))
 
   var lines: List<Line> = [@frame_heading(footage, at)]
   lines += dumpling.draw(@shape, pleats, :sepia)
   lines += @labels(pleats, tracks.map(track => track.measure.name))
-  lines += @labels(pleats, values)
-  lines += @labels(pleats, tracks.map(track => comparison(track.measure, at)))
+  lines += @labels(pleats, reading_labels.map(label => label.value))
+  lines += @labels(pleats, reading_labels.map(label => label.comparison))
   if footage.by is not none {
     lines += @labels(pleats, tracks.map(track => tally(track, at)))
   }
