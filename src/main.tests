@@ -148,6 +148,21 @@ test "the sample is an ordinary log" with scenarios {
   })
 }
 
+const readme: [u8] = embed "../README.md"
+
+// The lines of README.md's first fenced block in this language.
+fn readme_block(language: Str) -> Text {
+  rest = readme.utf8_lossy().cut_text("```{language}\n").1 else panic("the block is missing")
+  rest.cut_text("```").0
+}
+
+test "README.md's first reel is what its log prints" with scenarios {
+  with_tool(() => {
+    write_file("tempo.csv", readme_block("csv"))
+    expect run_command("tempo.csv") == CommandResult { exit_code: 0, stdout: readme_block("text") }
+  })
+}
+
 test "--by gives a frame to each day, week or month" with scenarios {
   (period, heading) = each(
     ("day", "No. 1 6 January 2026"),
