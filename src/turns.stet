@@ -89,6 +89,8 @@ fn turning_streaks(standings: [Standing]) -> List<Streak> {
     invariant has_missed == standings[..at].has(:missed)
     invariant is_held == holds_match(standings, at)
     invariant at == 0 or at == standings.size or standings[at - 1] != standings[at]
+
+    // Each turn so far began before this streak, which keeps the turns in order.
     invariant every turn in found { turn.start < at and is_whole_streak(standings, turn) }
 
     streak = streak_at(standings, at)
